@@ -1,0 +1,68 @@
+// How a piece settles against a fence.
+//
+// The belt presses the piece toward the fence, just as gravity presses a die toward a table. So the
+// piece rolls whichever way brings its balance point closer, and stops when neither way does.
+import ./angle { Angle, wrap }
+import ./shape { Shape }
+
+// A flat side is known by the direction that it faces when the piece faces forward.
+pub type Side = Angle
+
+// A shape, with its reach in every direction worked out once.
+pub type Piece { pub readonly shape: Shape, reaches: List<Int> }
+  claim @reaches.size == 360
+  claim every direction in 0..360 { @reaches[direction] == @shape.reach(direction) }
+
+pub fn Piece.new(shape: Shape) -> Piece {
+  claim result.shape == shape
+
+  Piece { shape, reaches: List.filled_by(360, direction => shape.reach(direction)) }
+}
+
+// Whether the balance point is closer to a fence in direction `a` than to one in direction `b`. A
+// tie goes to the smaller angle, so that one flat side never counts as two.
+fn Piece.is_closer(self, a: Angle, b: Angle) -> Bool {
+  @reaches[a] < @reaches[b] or (@reaches[a] == @reaches[b] and a < b)
+}
+
+pub fn Piece.rests_on(self, side: Side) -> Bool {
+  @is_closer(side, wrap(side - 1)) and @is_closer(side, wrap(side + 1))
+}
+
+// The sides that can stay against a fence, in clockwise order.
+pub fn Piece.sides(self) -> List<Side> { angle.every_angle.filter(side => @rests_on(side)) }
+
+// The side that ends up against a fence, when the piece meets it with `facing` turned toward it.
+pub fn Piece.settle(self, facing: Angle) -> Side {
+  claim terminates
+  claim @rests_on(result)
+  claim if @rests_on(facing) { result == facing }
+
+  // It gets there by rolling one way, and never climbs over a corner or skips a side.
+  claim @rolls_down(facing, result, 1) or @rolls_down(facing, result, -1)
+
+  // No piece is left teetering: a nudge either way wouldn't bring its balance point closer.
+  claim @shape.reach(result) <= @shape.reach(wrap(result - 1))
+  claim @shape.reach(result) <= @shape.reach(wrap(result + 1))
+
+  step = if @is_closer(wrap(facing + 1), wrap(facing - 1)) { 1 } else { -1 }
+  var at = facing
+  while @is_closer(wrap(at + step), at) {
+    decreases (@reaches[at] - Int.min_value(), at)
+
+    at = wrap(at + step)
+  }
+
+  at
+}
+
+// Whether every degree of the roll from `from` to `to` brings the balance point closer.
+spec fn Piece.rolls_down(self, from: Angle, to: Angle, step: Int) -> Bool {
+  every at in 0..360 {
+    if step == 1 {
+      if wrap(at - from) < wrap(to - from) { @is_closer(wrap(at + 1), at) }
+    } else {
+      if wrap(from - at) < wrap(from - to) { @is_closer(wrap(at - 1), at) }
+    }
+  }
+}

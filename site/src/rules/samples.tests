@@ -1,0 +1,11 @@
+// Shapes that are simple enough to work out by hand.
+import ./piece { Piece }
+import ./shape { Coordinate, Corner, Point, Shape }
+
+// A bar 160 wide and 80 high. From its middle, the corners are 26.6 degrees off the long axis.
+pub fn bar(balance_x: Coordinate = 0) -> Piece {
+  corners: List<Corner> = [sharp(-80, -40), sharp(80, -40), sharp(80, 40), sharp(-80, 40)]
+  Piece(Shape { corners, balance: Point { x: balance_x, y: 0 } })
+}
+
+pub fn sharp(x: Coordinate, y: Coordinate) -> Corner { Corner { x, y, radius: 0 } }
