@@ -1,4 +1,5 @@
-// Shapes that are simple enough to work out by hand.
+// Shapes and fences that are simple enough to work out by hand.
+import ./fence { Fence, Slant }
 import ./piece { Piece }
 import ./shape { Coordinate, Corner, Point, Shape }
 
@@ -9,3 +10,7 @@ pub fn bar(balance_x: Coordinate = 0) -> Piece {
 }
 
 pub fn sharp(x: Coordinate, y: Coordinate) -> Corner { Corner { x, y, radius: 0 } }
+
+pub fn down(slant: Slant) -> Fence { Fence { steer: :down, slant } }
+
+pub fn up(slant: Slant) -> Fence { Fence { steer: :up, slant } }

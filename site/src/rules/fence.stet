@@ -1,0 +1,60 @@
+// One fence, and what it does to a piece.
+//
+// A piece settles against the fence's straight blade and slides along it. The blade ends in a curl,
+// which swings that side around until it lies along the belt, and lets go.
+import ./angle { Angle, wrap }
+import ./piece { Piece, Side }
+
+pub const shallowest = 20
+pub const steepest = 80
+pub const notch = 5
+
+// The angle between the blade and the belt.
+pub type Slant = Int where shallowest <= it <= steepest and it % notch == 0
+
+// The belt runs to the right, and a fence steers pieces down or up the screen.
+pub table Steer | sign: Int {
+  down          | 1
+  up            | -1
+}
+
+pub data Fence { steer: Steer, slant: Slant }
+
+// Every way to set a fence.
+pub const settings: List<Fence> = list_settings()
+
+fn list_settings() -> List<Fence> {
+  var found = List<Fence>()
+  for slant in shallowest..=steepest by notch {
+    for steer in Steer.all { found.push(Fence { steer, slant }) }
+  }
+
+  found
+}
+
+// The direction in which a piece slides along the blade.
+pub fn Fence.degrees(self) -> Int { @steer.sign * @slant }
+
+// The direction from a piece to the end of the curl, as it leaves.
+fn Steer.toward_curl(self) -> Int { -90 * @sign }
+
+// The heading of a piece that leaves on this side. Facing forward is a heading of 0.
+pub fn Steer.release(self, side: Side) -> Angle { wrap(@toward_curl() - side) }
+
+// The direction of the piece that's turned toward the blade, when it arrives with this heading.
+pub fn Fence.facing(self, heading: Angle) -> Angle {
+  wrap(@steer.toward_curl() + @degrees() - heading)
+}
+
+// The side that settled against a fence, and the heading with which the piece left.
+pub data Passage { side: Side, heading: Angle }
+
+pub fn Fence.pass(self, piece: Piece, heading: Angle) -> Passage {
+  claim piece.rests_on(result.side)
+
+  // The side that settled is left lying along the belt, facing the fence.
+  claim wrap(result.side + result.heading) == if @steer == :down { 270 } else { 90 }
+
+  side = piece.settle(@facing(heading))
+  Passage { side, heading: @steer.release(side) }
+}
