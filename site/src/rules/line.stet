@@ -1,0 +1,15 @@
+// The stations along the belt, each of which may hold a fence.
+import ./fence { Fence }
+
+pub const station_count = 5
+
+pub type Station = Int where 0 <= it < station_count
+
+pub data Line { stations: [Fence?; station_count] = [none; station_count] }
+
+// The fences in the order that a piece meets them.
+pub fn Line.fences(self) -> List<Fence> { @fences_before(station_count) }
+
+pub fn Line.fences_before(self, station: Int) -> List<Fence> {
+  @stations[..station].filter_map(held => held)
+}
