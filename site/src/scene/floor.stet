@@ -1,4 +1,5 @@
 // Where things stand on the factory floor, in the picture's own units.
+import ../rules/angle { Angle }
 import ../rules/fence { Fence }
 import ../rules/line { Line, Station }
 import ../rules/shape { Shape }
@@ -36,6 +37,11 @@ pub fn scale_of(outline: Shape) -> F64 {
   })
 
   piece_radius / (reaches.max() else panic("a shape has corners"))
+}
+
+// The distance from the balance point to a fence that touches the piece in this direction.
+pub fn gap(outline: Shape, direction: Angle) -> F64 {
+  F64(outline.reach(direction)) / F64(shape.precision) * scale_of(outline)
 }
 
 // A fence in its place.

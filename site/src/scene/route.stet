@@ -5,7 +5,7 @@ import ../rules/line { Line }
 import ../rules/piece { Piece, Side }
 import ../rules/ride
 import ../rules/shape { Shape }
-import ./floor { Blade }
+import ./floor { Blade, gap }
 import ./vector { Vector, at, dot, ease, mix }
 
 const steps_per_turn = 24
@@ -95,9 +95,4 @@ fn Route.round_curl(edit self, blade: Blade, distance: F64, time: F64) {
     position = blade.curl_center() + blade.outward(curled: curled) * (floor.curl_radius + distance)
     @add(travel + time * curled, position, pose.heading - F64(blade.fence.degrees()) * curled)
   }
-}
-
-// The distance from the balance point to a fence that touches the piece in this direction.
-fn gap(outline: Shape, direction: Angle) -> F64 {
-  F64(outline.reach(direction)) / F64(shape.precision) * floor.scale_of(outline)
 }

@@ -1,0 +1,32 @@
+// The row of chocolates to choose from.
+import browser
+import widgets/tabs
+import ../game
+import ../paint/chocolate { Sprite }
+import ../paint/ink
+import ../rules/assortment { Kind }
+import ../rules/shape { Shape }
+import ../scene/route { Pose }
+import ../scene/vector { at }
+
+pub view Picker() {
+  <tabs.Tabs
+    id="kinds"
+    class="picker"
+    aria-label="Chocolates"
+    items={Kind.all}
+    selected={game.kind}
+    on.select={game.choose(value)}
+  >
+    view label(kind) {
+      <canvas aria-hidden="true" on.mount={paint_thumbnail(element, kind, kind.shape())}></canvas>
+      <span>{kind.title}</span>
+    }
+  </tabs.Tabs>
+}
+
+fn paint_thumbnail(canvas: HTMLCanvasElement, kind: Kind, outline: Shape) {
+  pen = ink.fresh_pen(canvas, 40.0, 40.0) else return
+  ink.disc(pen, at(20.0, 20.0), 20.0, ink.cream)
+  Sprite(kind, outline).paint(pen, Pose { position: at(20.0, 20.0), heading: 0.0 }, zoom: 0.58)
+}
