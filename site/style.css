@@ -59,3 +59,32 @@ h1 em { color: var(--gold) }
 .order canvas { display: block; width: 190px; aspect-ratio: 1; margin: 0 auto 6px }
 .order h2 { font-size: 1.4rem }
 .order p { margin-top: 4px; color: var(--faint) }
+
+/* The belt, its controls and the braid line up, so these columns match scene/floor.stet. */
+.bench { align-self: start; overflow-x: auto; border-radius: 14px; background: var(--panel) }
+.bench > * { min-width: 880px }
+.bench canvas { display: block; width: 100%; max-width: none }
+.belt { aspect-ratio: 1280 / 448 }
+
+.stations {
+  display: grid;
+  grid-template-columns: 85fr repeat(5, minmax(0, 190fr)) minmax(0, 245fr);
+  border-block: 1px solid var(--seam);
+}
+
+.stations::before { content: "" }
+
+.station {
+  display: grid;
+  grid-template-columns: 1fr auto;
+  align-content: center;
+  gap: 2px 0;
+  height: 70px;
+  padding: 0 8px;
+  border-inline-end: 1px solid var(--seam);
+  outline: none;
+}
+
+.station:first-child { border-inline-start: 1px solid var(--seam) }
+.station input { grid-column: 1 / -1; width: 100%; min-width: 0; margin: 0 }
+.flip { gap: 3px; padding-inline: 3px; white-space: nowrap; font-variant-numeric: tabular-nums }

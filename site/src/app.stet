@@ -1,6 +1,9 @@
 import widgets/tabs
+import widgets/tooltips
+import ./views/belt { Belt }
 import ./views/order { Order }
 import ./views/picker { Picker }
+import ./views/stations { Stations }
 
 view Page() {
   <main class="factory dark">
@@ -11,6 +14,11 @@ view Page() {
     <Picker/>
     <tabs.Panel id="kinds" class="workshop">
       <aside><Order/></aside>
+      <div class="bench">
+        <Belt/>
+        <Stations/>
+      </div>
     </tabs.Panel>
+    <tooltips.Tooltips/>
   </main>
 }

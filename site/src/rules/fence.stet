@@ -20,6 +20,9 @@ pub table Steer | sign: Int {
 
 pub data Fence { steer: Steer, slant: Slant }
 
+// How a new fence is set.
+pub const usual = Fence { steer: :down, slant: 45 }
+
 // Every way to set a fence.
 pub const settings: List<Fence> = list_settings()
 
@@ -30,6 +33,10 @@ fn list_settings() -> List<Fence> {
   }
 
   found
+}
+
+pub fn Fence.flipped(self) -> Fence {
+  Fence { ..self, steer: if @steer == :down { :up } else { :down } }
 }
 
 // The direction in which a piece slides along the blade.

@@ -1,0 +1,28 @@
+// Steps that the page's tests share.
+import test_tabs { BrowserTab, css, open_tab, role }
+
+pub fn open_game(title: Str = "Cordial") -> BrowserTab {
+  tab = open_tab("/")
+  tab.set_frame_rate(4)
+  choose(tab, title)
+  tab
+}
+
+pub fn choose(tab: BrowserTab, title: Str) { tab.click(css("[role=tab]", showing: title)) }
+
+// Adds a fence by its controls. A negative slant steers up.
+pub fn add_fence(tab: BrowserTab, number: Int, slant: Int) {
+  tab.click("Add fence {number}")
+  tab.type("Slant of fence {number}", "{slant.abs()}")
+  if slant < 0 { tab.click("Flip fence {number}") }
+}
+
+pub fn fences(tab: BrowserTab) -> List<Text> { tab.texts(css(".flip")) }
+
+// The belt and the braid are both 1280 units wide, whatever their size on the screen.
+fn scale(tab: BrowserTab, canvas: Str) -> F64 { tab.bounding_box(css(canvas)).width / 1280.0 }
+
+pub fn color(tab: BrowserTab, canvas: Str, x: F64, y: F64) -> Text {
+  found = tab.color_at(css(canvas), x * scale(tab, canvas), y * scale(tab, canvas))
+  "#{found.r.hex(2)}{found.g.hex(2)}{found.b.hex(2)}"
+}

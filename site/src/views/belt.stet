@@ -1,0 +1,41 @@
+// The moving picture of the belt.
+import browser
+import ../game
+import ../paint/chocolate { Sprite }
+import ../paint/factory
+import ../paint/ink
+import ../scene/floor
+import ../scene/route { Route }
+
+// In the floor's units a second.
+const trial_speed = 170.0
+
+live trial = Route(game.piece, game.built, game.trial_start)
+
+pub view Belt() {
+  <canvas
+    class="belt"
+    role="img"
+    aria-label="The belt, with {game.built.fences().size.with_noun("fence", "fences")}"
+    on.mount={await animate(element)}
+  ></canvas>
+}
+
+fn animate(canvas: HTMLCanvasElement) {
+  var travel = 75.0
+  var last_frame = await Window.next_frame()
+  loop {
+    paint(canvas, travel)
+    now = await Window.next_frame()
+    if not Window.matches_media("(prefers-reduced-motion: reduce)") {
+      travel = (travel + trial_speed * (now - last_frame) / 1000.0).floor_mod(@trial.length())
+    }
+
+    last_frame = now
+  }
+}
+
+fn paint(canvas: HTMLCanvasElement, travel: F64) {
+  pen = ink.fresh_pen(canvas, floor.width, floor.height) else return
+  factory.paint_trial(pen, Sprite(game.kind, game.piece.shape), game.built, @trial, travel)
+}

@@ -1,0 +1,61 @@
+// The controls under each station of the belt.
+import icons { Icon }
+import ../game
+import ../rules/fence { Fence, Slant }
+import ../rules/line { Station }
+
+pub view Stations() {
+  <div class="stations">
+    for station, held in game.built.stations key station {
+      <div class="station" tabindex="-1">
+        if held is some(placed) {
+          <Settings station={station} placed={placed}/>
+        } else {
+          <button
+            class="ghost small"
+            aria-label="Add fence {station + 1}"
+            on.click={game.set_fence(station, fence.usual)}
+          >
+            <Icon name={icons.plus}/>
+            "Add fence"
+          </button>
+        }
+      </div>
+    }
+  </div>
+}
+
+view Settings(station: Station, placed: Fence) {
+  fn set_slant(degrees: Int) {
+    slant = Slant.of(degrees) else return
+    game.set_fence(station, Fence { ..placed, slant })
+  }
+
+  <button
+    class="small flip"
+    aria-label="Flip fence {station + 1}"
+    data-tip="Steer the other way"
+    on.click={game.set_fence(station, placed.flipped())}
+  >
+    <Icon name={if placed.steer == :down { icons.arrow_down_right } else { icons.arrow_up_right }}/>
+    "{placed.slant}° {placed.steer.name}"
+  </button>
+  <button
+    class="ghost small icon"
+    aria-label="Remove fence {station + 1}"
+    data-tip="Remove"
+    on.click={game.set_fence(station, none)}
+  >
+    <Icon name={icons.x}/>
+  </button>
+  <input
+    type="range"
+    aria-label="Slant of fence {station + 1}"
+    aria-valuetext="{placed.slant} degrees {placed.steer.name}"
+    min={fence.shallowest}
+    max={fence.steepest}
+    step={fence.notch}
+    value={Int(placed.slant)}
+    on.input={set_slant(value)}
+  />
+}
