@@ -65,6 +65,8 @@ h1 em { color: var(--gold) }
 .bench > * { min-width: 880px }
 .bench canvas { display: block; width: 100%; max-width: none }
 .belt { aspect-ratio: 1280 / 448 }
+.in-reach { cursor: grab }
+.held { cursor: grabbing }
 
 .stations {
   display: grid;

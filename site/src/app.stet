@@ -1,12 +1,13 @@
 import widgets/tabs
 import widgets/tooltips
 import ./views/belt { Belt }
+import ./views/grip
 import ./views/order { Order }
 import ./views/picker { Picker }
 import ./views/stations { Stations }
 
 view Page() {
-  <main class="factory dark">
+  <main class="factory dark" on.keydown.escape={grip.cancel()}>
     <header>
       <h1>"Every Chocolate " <em>"Facing Forward"</em></h1>
       <p>"No sensors, no hands. Just a belt and a few slanted fences."</p>

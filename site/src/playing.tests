@@ -20,9 +20,13 @@ pub fn add_fence(tab: BrowserTab, number: Int, slant: Int) {
 pub fn fences(tab: BrowserTab) -> List<Text> { tab.texts(css(".flip")) }
 
 // The belt and the braid are both 1280 units wide, whatever their size on the screen.
-fn scale(tab: BrowserTab, canvas: Str) -> F64 { tab.bounding_box(css(canvas)).width / 1280.0 }
+pub fn scale(tab: BrowserTab, canvas: Str) -> F64 { tab.bounding_box(css(canvas)).width / 1280.0 }
 
 pub fn color(tab: BrowserTab, canvas: Str, x: F64, y: F64) -> Text {
   found = tab.color_at(css(canvas), x * scale(tab, canvas), y * scale(tab, canvas))
   "#{found.r.hex(2)}{found.g.hex(2)}{found.b.hex(2)}"
+}
+
+pub fn point(tab: BrowserTab, canvas: Str, x: F64, y: F64) {
+  tab.point_at(css(canvas), x * scale(tab, canvas), y * scale(tab, canvas))
 }

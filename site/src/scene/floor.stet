@@ -3,7 +3,7 @@ import ../rules/angle { Angle }
 import ../rules/fence { Fence }
 import ../rules/line { Line, Station }
 import ../rules/shape { Shape }
-import ./vector { Vector, at, toward }
+import ./vector { Vector, at, dot, toward }
 
 pub const width = 1280.0
 pub const height = 448.0
@@ -50,6 +50,11 @@ pub data Blade { fence: Fence, pivot: Vector }
 pub fn Blade.along(self) -> Vector { toward(F64(@fence.degrees())) }
 
 pub fn Blade.tail(self) -> Vector { @pivot - @along() * tail_length }
+
+pub fn Blade.distance_to(self, point: Vector) -> F64 {
+  nearest = dot(point - @pivot, @along()).clamp(-tail_length, nose_length)
+  (point - @pivot - @along() * nearest).length()
+}
 
 // The direction from the fence to a piece, where `curled` goes from 0 on the blade to 1 at the tip.
 pub fn Blade.outward(self, curled: F64 = 0.0) -> Vector {

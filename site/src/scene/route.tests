@@ -12,13 +12,6 @@ fn circles(outline: Shape, pose: Pose) -> List<(Vector, F64)> {
   })
 }
 
-fn distance_to(blade: Blade, point: Vector) -> F64 {
-  length = (blade.pivot - blade.tail()).length() + floor.nose_length
-  nearest =
-    blade.tail() + blade.along() * dot(point - blade.tail(), blade.along()).clamp(0.0, length)
-  (point - nearest).length()
-}
-
 fn expect_a_fair_ride(piece: Piece, built: Line, start: Angle) {
   route = Route(piece, built, start)
   expect route.last().pose.heading.floor_mod(360.0)
@@ -29,14 +22,14 @@ fn expect_a_fair_ride(piece: Piece, built: Line, start: Angle) {
     expect number == 0 or route.waypoints[number - 1].travel < point.travel
     for (center, radius) in circles(piece.shape, point.pose) {
       expect floor.rail <= center.y - radius and center.y + radius <= floor.height - floor.rail
-      expect blades.all(blade => distance_to(blade, center) > radius - 0.01)
+      expect blades.all(blade => blade.distance_to(center) > radius - 0.01)
     }
   }
 
   for blade in blades {
     expect route.waypoints.any(point => {
       circles(piece.shape, point.pose)
-        .any(((center, radius)) => distance_to(blade, center) < radius + 0.01)
+        .any(((center, radius)) => blade.distance_to(center) < radius + 0.01)
     })
   }
 }

@@ -6,6 +6,7 @@ import ../paint/factory
 import ../paint/ink
 import ../scene/floor
 import ../scene/route { Route }
+import ./grip
 
 // In the floor's units a second.
 const trial_speed = 170.0
@@ -15,8 +16,15 @@ live trial = Route(game.piece, game.built, game.trial_start)
 pub view Belt() {
   <canvas
     class="belt"
+    class.in-reach={grip.is_in_reach}
+    class.held={grip.is_held}
     role="img"
     aria-label="The belt, with {game.built.fences().size.with_noun("fence", "fences")}"
+    on.pointerdown={grip.press(event)}
+    on.pointermove={grip.move(event)}
+    on.pointerup={grip.release(event)}
+    on.pointercancel={grip.cancel()}
+    on.touchmove={if grip.is_held { event.prevent_default() }}
     on.mount={await animate(element)}
   ></canvas>
 }

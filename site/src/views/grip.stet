@@ -1,0 +1,43 @@
+// Turning a fence by dragging it.
+import ../game
+import ../rules/assortment { Kind }
+import ../rules/fence { Fence }
+import ../rules/line { Station }
+import ../scene/aiming
+import ../scene/floor
+import ../scene/vector { Vector, at }
+
+// The pivot is kept from the press, since it may slide along its gantry as the fence turns.
+data Grip { pointer: Int, kind: Kind, station: Station, pivot: Vector, before: Fence? }
+
+var grip: Grip? = none
+pub var is_in_reach = false
+pub live is_held = @grip is not none
+
+fn point_of(event: PointerEvent) -> Vector { at(event.x, event.y) * (floor.width / event.width) }
+
+pub fn press(event: PointerEvent) {
+  if event.button != 0 or @is_held { return }
+  station = aiming.station_near(game.built, point_of(event)) else return
+  (pivot, before) = (floor.pivot(game.built, station), game.built.stations[station])
+  @grip = Grip { pointer: event.id, kind: game.kind, station, pivot, before }
+  if before is none { game.set_fence(station, fence.usual) }
+}
+
+pub fn move(event: PointerEvent) {
+  @is_in_reach = aiming.station_near(game.built, point_of(event)) is not none
+  held = @grip else return
+  if held.pointer != event.id or held.kind != game.kind { return }
+  aimed = aiming.fence_through(held.pivot, point_of(event)) else return
+  game.set_fence(held.station, aimed)
+}
+
+pub fn release(event: PointerEvent) {
+  if @grip?.pointer == event.id { @grip = none }
+}
+
+// Puts back what was there before the press.
+pub fn cancel() {
+  held = @grip.take() else return
+  if held.kind == game.kind { game.set_fence(held.station, held.before) }
+}
