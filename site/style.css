@@ -30,6 +30,7 @@ html, body { background: var(--cocoa) }
 
 .factory > header { display: flex; flex-wrap: wrap; align-items: center; gap: 2px 20px }
 .factory > header p { flex: 1; color: var(--faint) }
+h1, h2, p { margin: 0 }
 h1 { font-size: 1.9rem; font-weight: 600; line-height: 1.15 }
 h1 em { color: var(--gold) }
 
@@ -81,7 +82,7 @@ h1 em { color: var(--gold) }
   grid-template-columns: 1fr auto;
   align-content: center;
   gap: 2px 0;
-  height: 70px;
+  height: 64px;
   padding: 0 8px;
   border-inline-end: 1px solid var(--seam);
   outline: none;
@@ -90,3 +91,10 @@ h1 em { color: var(--gold) }
 .station:first-child { border-inline-start: 1px solid var(--seam) }
 .station input { grid-column: 1 / -1; width: 100%; min-width: 0; margin: 0 }
 .flip { gap: 3px; padding-inline: 3px; white-space: nowrap; font-variant-numeric: tabular-nums }
+.trial { align-items: center; border: 0; color: var(--faint); font-size: 0.8rem; white-space: nowrap }
+
+#braid { aspect-ratio: 1280 / 300 }
+.exception { padding: 5px 14px 1px; color: var(--faint) }
+.exception strong { color: var(--cream) }
+.factory .good { color: var(--mint) }
+.factory .bad { color: var(--raspberry) }

@@ -1,6 +1,7 @@
 import widgets/tabs
 import widgets/tooltips
 import ./views/belt { Belt }
+import ./views/braid_view { Braid, Exception }
 import ./views/grip
 import ./views/order { Order }
 import ./views/picker { Picker }
@@ -18,6 +19,8 @@ view Page() {
       <div class="bench">
         <Belt/>
         <Stations/>
+        <Exception/>
+        <Braid/>
       </div>
     </tabs.Panel>
     <tooltips.Tooltips/>

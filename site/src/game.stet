@@ -12,13 +12,21 @@ const awkward_start: Angle = 140
 pub var kind = Kind.cordial
 var lines = Map<Text, Line>()
 
+// The angle that the player has chosen for the trial piece, if any.
+pub var followed: Angle? = none
+
 pub live piece = Piece(@kind.shape())
 pub live built = @lines.get(@kind.name) else Line {}
 pub live strands = braid.strands(@piece, @built.fences())
 pub live stubborn = braid.stubborn(@strands)
-pub live trial_start = @stubborn?.middle() else awkward_start
+pub live trial_start = @followed else @stubborn?.middle() else awkward_start
 
-pub fn choose(chosen: Kind) { @kind = chosen }
+pub fn choose(chosen: Kind) {
+  @kind = chosen
+  @followed = none
+}
+
+pub fn follow(start: Angle?) { @followed = start }
 
 pub fn set_fence(station: Station, to: Fence?) {
   var changed = copy @built

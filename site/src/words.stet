@@ -1,7 +1,39 @@
 // How the page names things.
+import ./rules/angle
+import ./rules/braid { Strand }
 import ./rules/piece { Piece, Side }
+import ./rules/ride
 
 // Sides are lettered clockwise.
 pub fn side_name(piece: Piece, side: Side) -> Text {
   "{Char(u8.wrap(Int('A') + piece.sides().count(other => other < side)))}"
+}
+
+pub fn degrees(signed: Int) -> Text {
+  if signed < 0 { "−{-signed}°" } else { "{signed}°" }
+}
+
+// What happens to a strand that's rejected.
+pub fn story(piece: Piece, strand: Strand) -> Text {
+  count = strand.starts.size.with_noun("starting angle", "starting angles")
+  around = if strand.starts.size < 360 {
+    " around {degrees(angle.signed(strand.middle()))}"
+  } else {
+    ""
+  }
+
+  sides = strand.passages.map(passage => side_name(piece, passage.side)).join(" → ")
+  heading = strand.passages.last()?.heading else strand.middle()
+  error = angle.signed(heading - ride.pocket(piece)).abs()
+  "{count}{around} will settle on side {sides}, and arrive {error}° off."
+}
+
+// The braid, for someone who can't see it.
+pub fn merging(strands: [Strand]) -> Text {
+  var text = "The braid: 360 starting angles"
+  for number in 0..(strands.first()?.passages.size else 0) {
+    text += ", then {braid.ropes(strands, number).size}"
+  }
+
+  text
 }

@@ -11,14 +11,14 @@ import ./ink { Pen }
 table Coating | body: Str | shine: Str | shade: Str | piping: Str {
   dark        | "#4a2616" | "#8a5538"  | "#241008"  | "#e9c48a"
   milk        | "#8a4f2a" | "#c58a5a"  | "#4c2611"  | "#f8e6c4"
-  white       | "#f1dcae" | "#fffaea"  | "#a67c45"  | "#7a4422"
+  caramel     | "#dc9a3c" | "#ffd98f"  | "#8a5516"  | "#5a3012"
   ruby        | "#c2466a" | "#f08fa8"  | "#701c38"  | "#ffe9ec"
 }
 
 table coating_of(kind: Kind) -> Coating {
   :cordial or :wedge or :cat => :dark
   :drop or :fish or :shell   => :milk
-  :duck                      => :white
+  :duck                      => :caramel
   :heart                     => :ruby
 }
 

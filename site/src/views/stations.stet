@@ -3,6 +3,7 @@ import icons { Icon }
 import ../game
 import ../rules/fence { Fence, Slant }
 import ../rules/line { Station }
+import ./braid_view { TrialAngle }
 
 pub view Stations() {
   <div class="stations">
@@ -22,6 +23,7 @@ pub view Stations() {
         }
       </div>
     }
+    <TrialAngle/>
   </div>
 }
 

@@ -1,0 +1,149 @@
+// The braid, in which starting angles merge at each fence.
+import browser
+import ../rules/angle { Angle }
+import ../rules/braid { Rope, Strand }
+import ../rules/line { Line }
+import ../rules/piece { Piece }
+import ../rules/ride
+import ../scene/floor
+import ../scene/plait { Crossing, Spot }
+import ../scene/route { Pose }
+import ../scene/vector { Vector, at }
+import ../words
+import ./chocolate { Sprite }
+import ./ink { Pen }
+
+// None of these is red, which is kept for the stubborn exception.
+const dyes: List<Text> = [
+  "#f5c451", "#6cc3f0", "#b79cf5", "#a5d96a", "#f3e3c8", "#4fd1c5", "#f09a55",
+]
+
+const slice_width = 3.0
+
+pub type Diagram {
+  sprite: Sprite,
+  piece: Piece,
+  strands: List<Strand>,
+  crossings: List<Crossing>,
+  colors: List<Text>,
+}
+
+pub fn Diagram.new(sprite: Sprite, piece: Piece, built: Line, strands: [Strand]) -> Diagram {
+  stubborn = braid.stubborn(strands)
+  colors =
+    strands.map(strand => if strand == stubborn { ink.raspberry } else { dye(piece, strand) })
+  Diagram { sprite, piece, strands, crossings: plait.crossings(built, strands), colors }
+}
+
+// A strand's color goes by its first side, so that it stays the same while the fences turn.
+fn dye(piece: Piece, strand: Strand) -> Text {
+  first = strand.passages.first() else return ink.mint
+  dyes[piece.sides().count(side => side < first.side) % dyes.size]
+}
+
+pub fn Diagram.paint(self, pen: Pen, trial_start: Angle) {
+  @paint_axis(pen)
+  gathered = @crossings.first()?.end() else floor.belt_end
+  @paint_threads(pen, gathered)
+  @paint_ropes(pen, gathered)
+  @paint_trial(pen, trial_start)
+  for crossing in @crossings {
+    for rope in crossing.ropes { @paint_knot(pen, crossing.knot(rope), rope) }
+  }
+
+  @paint_ends(pen)
+}
+
+fn Diagram.paint_token(self, pen: Pen, position: Vector, heading: Int, rim: Str) {
+  ink.disc(pen, position, 16.5, rim)
+  ink.disc(pen, position, 14.5, ink.cream)
+  @sprite.paint(pen, Pose { position, heading: F64(heading) }, zoom: 0.45)
+}
+
+fn Diagram.paint_axis(self, pen: Pen) {
+  goal = plait.row_of(ride.pocket(@piece))
+  ink.slab(pen, at(0.0, goal - 19.0), at(floor.width, 38.0), "#2f3229")
+  for degrees in -180..=180 by 90 {
+    y = plait.row(degrees)
+    ink.stroke(pen, [at(plait.left, y), at(floor.belt_end, y)], "#43302a", 1.0)
+    @paint_token(pen, at(63.0, y), degrees, ink.panel)
+    ink.label(pen, words.degrees(degrees), at(45.0, y), ink.faint, size: 12, align: :right)
+  }
+}
+
+// Until the first fence gathers them, the starting angles are drawn as separate threads.
+fn Diagram.paint_threads(self, pen: Pen, end: F64) {
+  for number, strand in @strands {
+    pen.global_alpha = if @crossings.is_empty() and not strand.is_packed { 0.4 } else { 1.0 }
+    for index in 0..strand.starts.size by 6 {
+      ink.stroke(
+        pen,
+        plait.thread(@crossings, number, strand.starts[index], end),
+        @colors[number],
+        1.6,
+      )
+    }
+  }
+
+  pen.global_alpha = 1
+}
+
+// Each thin slice is painted from back to front, so that strands pass over and under each other.
+fn Diagram.paint_ropes(self, pen: Pen, from: F64) {
+  numbers = List.filled_by(@strands.size, number => number)
+  var x = from
+  while x < floor.belt_end {
+    for number in numbers.sorted_by(it => @spot(it, x).depth) {
+      slice = [at(x, @spot(number, x).y), at(x + slice_width, @spot(number, x + slice_width).y)]
+      thickness = 2.0 + 8.0 * (F64(@strands[number].starts.size) / 360.0).sqrt()
+      ink.stroke(pen, slice, @colors[number], thickness)
+    }
+
+    x += slice_width
+  }
+}
+
+fn Diagram.spot(self, number: Int, x: F64) -> Spot {
+  plait.spot(@crossings, number, @strands[number].starts[0], x)
+}
+
+fn Diagram.paint_trial(self, pen: Pen, start: Angle) {
+  number = @strands.find_where(it => it.starts.has(start)) else panic("every angle has a strand")
+  path = plait.thread(@crossings, number, start, floor.belt_end)
+  ink.dashes(pen, path, "white", 1.5)
+  ink.disc(pen, path[0], 4.0, "white")
+}
+
+fn Diagram.paint_knot(self, pen: Pen, position: Vector, rope: Rope) {
+  @paint_token(pen, position, rope.passage.heading, ink.panel)
+  tag = position + at(21.0, -10.0)
+  ink.disc(pen, tag, 9.0, ink.panel)
+  ink.label(pen, words.side_name(@piece, rope.passage.side), tag, ink.cream, size: 14)
+}
+
+data End { heading: Angle, text: Text, color: Text }
+
+fn Diagram.ends(self) -> List<End> {
+  pocket = ride.pocket(@piece)
+  ropes: List<Rope> = @crossings.last()?.ropes else []
+  var found = ropes.map(rope => {
+    heading = rope.passage.heading
+    (fate, color) = if heading == pocket { ("packed", ink.mint) } else { ("rejected", "#ffa9b9") }
+    End { heading, text: "{rope.angle_count.with_noun("angle", "angles")} {fate}", color }
+  })
+
+  if found.all(end => end.heading != pocket) {
+    found.push(End { heading: pocket, text: "The box wants this", color: ink.mint })
+  }
+
+  found.sorted_by(end => angle.signed(end.heading))
+}
+
+fn Diagram.paint_ends(self, pen: Pen) {
+  ends = @ends()
+  for number, y in plait.spread(ends.map(end => plait.row_of(end.heading))) {
+    End { heading, text, color } = ends[number]
+    @paint_token(pen, at(floor.belt_end + 14.0, y), heading, color)
+    ink.label(pen, text, at(floor.belt_end + 39.0, y), color, size: 16, align: :left)
+  }
+}

@@ -1,0 +1,42 @@
+import test_tabs { css }
+import ../playing { add_fence, color, open_game }
+
+with test_tabs
+
+// From the wedge's balance point, its corners lie at 15.8, 144.5 and 241.7 degrees. So its base (A)
+// catches 129 angles, its back (B) 97 and its slope (C) 134.
+test "the thinnest rejected strand is named, and is the only red one" {
+  tab = open_game(title: "Wedge")
+  add_fence(tab, 2, -45)
+  expect tab.texts(css(".exception")) == [
+    "The stubborn exception: 97 starting angles around −148° will settle on side B, and arrive 90° off.",
+  ]
+
+  // A leaves facing forward, B at -90 degrees and C at 144.
+  expect color(tab, "#braid", 700.0, 151.0) == "#f5c451"
+  expect color(tab, "#braid", 700.0, 87.0) == "#ff5c7c"
+  expect color(tab, "#braid", 700.0, 254.0) == "#b79cf5"
+
+  // Each rope ends in a token, whose rim is green if it's packed.
+  expect color(tab, "#braid", 1079.5, 150.0) == "#7fdcb4"
+  expect color(tab, "#braid", 1079.5, 254.0) == "#ffa9b9"
+}
+
+test "strands merge fence by fence, until there's no exception" {
+  tab = open_game(title: "Wedge")
+  expect tab.name_of(css("#braid")) == "The braid: 360 starting angles"
+  for number, slant in [-20, -65, -40] { add_fence(tab, number + 1, slant) }
+  expect tab.name_of(css("#braid")) == "The braid: 360 starting angles, then 3, then 2, then 1"
+  expect tab.has_text(css(".exception"), "No exceptions.")
+  expect color(tab, "#braid", 800.0, 254.0) == "#000000"
+}
+
+test "the trial piece follows the exception, unless it's given an angle of its own" {
+  tab = open_game(title: "Wedge")
+  add_fence(tab, 1, -45)
+  expect tab.is_visible("Trial piece at −148°")
+  tab.type("Trial piece's angle", "50")
+  expect tab.is_visible("Trial piece at 50°") and color(tab, "#braid", 84.0, 186.0) == "#ffffff"
+  tab.click("Follow the exception")
+  expect tab.value("Trial piece's angle") == "-148"
+}
