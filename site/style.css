@@ -60,6 +60,12 @@ h1 em { color: var(--gold) }
 .order canvas { display: block; width: 190px; aspect-ratio: 1; margin: 0 auto 6px }
 .order h2 { font-size: 1.4rem }
 .order p { margin-top: 4px; color: var(--faint) }
+.tally { display: grid; gap: 10px }
+.tally dl { display: grid; grid-template-columns: repeat(3, 1fr); gap: 0; margin: 0; text-align: center }
+.tally dl > div { display: block }
+.tally dt { color: var(--faint); font-size: 0.8rem }
+.tally dd { margin: 0; font-size: 1.7rem; font-weight: 700; line-height: 1.1 }
+.verdict { min-height: 2lh; color: var(--faint) }
 
 /* The belt, its controls and the braid line up, so these columns match scene/floor.stet. */
 .bench { align-self: start; overflow-x: auto; border-radius: 14px; background: var(--panel) }

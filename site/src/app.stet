@@ -6,6 +6,7 @@ import ./views/grip
 import ./views/order { Order }
 import ./views/picker { Picker }
 import ./views/stations { Stations }
+import ./views/tally { Tally }
 
 view Page() {
   <main class="factory dark" on.keydown.escape={grip.cancel()}>
@@ -15,7 +16,7 @@ view Page() {
     </header>
     <Picker/>
     <tabs.Panel id="kinds" class="workshop">
-      <aside><Order/></aside>
+      <aside><Order/><Tally/></aside>
       <div class="bench">
         <Belt/>
         <Stations/>

@@ -30,3 +30,13 @@ pub fn color(tab: BrowserTab, canvas: Str, x: F64, y: F64) -> Text {
 pub fn point(tab: BrowserTab, canvas: Str, x: F64, y: F64) {
   tab.point_at(css(canvas), x * scale(tab, canvas), y * scale(tab, canvas))
 }
+
+pub fn run_whole_batch(tab: BrowserTab) {
+  tab.click("Run a batch of 12")
+  tab.click("Skip to the end")
+}
+
+// Packed, rejected and to come.
+pub fn counts(tab: BrowserTab) -> List<Int> {
+  tab.texts(css(".tally dd")).map(text => text.to_int() else panic("a count is a number"))
+}

@@ -2,7 +2,7 @@
 import browser
 import ../game
 import ../paint/chocolate { Sprite }
-import ../paint/factory
+import ../paint/factory { Factory }
 import ../paint/ink
 import ../scene/floor
 import ../scene/route { Route }
@@ -45,5 +45,10 @@ fn animate(canvas: HTMLCanvasElement) {
 
 fn paint(canvas: HTMLCanvasElement, travel: F64) {
   pen = ink.fresh_pen(canvas, floor.width, floor.height) else return
-  factory.paint_trial(pen, Sprite(game.kind, game.piece.shape), game.built, @trial, travel)
+  sprite = Sprite(game.kind, game.piece.shape)
+  picture = Factory { sprite, pocket: game.pocket, built: game.built }
+  match game.current_run {
+    some(moving) => picture.paint_run(pen, moving)
+    none => picture.paint_trial(pen, @trial, travel)
+  }
 }
