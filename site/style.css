@@ -52,15 +52,19 @@ h1 em { color: var(--gold) }
 }
 
 .picker [role=tab][aria-selected=true] { border-color: var(--gold); box-shadow: none; color: var(--cream) }
+.medal { display: flex; margin-inline-start: auto; color: #cfd3d8 }
+.medal.gold { color: var(--gold) }
+.medal.gold svg { fill: currentColor }
 
 /* The cards down the side */
 .workshop { display: grid; grid-template-columns: 250px minmax(0, 1fr); gap: 12px; padding: 0 }
 .workshop > aside { display: flex; flex-direction: column; gap: 12px }
 .workshop > aside > section { padding: 14px 16px; border-radius: 14px; background: var(--panel) }
 .order canvas { display: block; width: 190px; aspect-ratio: 1; margin: 0 auto 6px }
-.order h2 { font-size: 1.4rem }
+.order header { display: flex; align-items: center; justify-content: space-between; gap: 8px }
+.order h2 { font: 600 1.5rem var(--font-heading) }
 .order p { margin-top: 4px; color: var(--faint) }
-.tally { display: grid; gap: 10px }
+.tally { display: grid; gap: 10px; outline: none }
 .tally dl { display: grid; grid-template-columns: repeat(3, 1fr); gap: 0; margin: 0; text-align: center }
 .tally dl > div { display: block }
 .tally dt { color: var(--faint); font-size: 0.8rem }

@@ -1,4 +1,5 @@
-// What the player has chosen and built.
+// What the player has chosen and built, and the batch that's on the belt.
+import storage
 import ./rules/angle { Angle }
 import ./rules/assortment { Kind }
 import ./rules/batch { dozen }
@@ -6,8 +7,12 @@ import ./rules/braid
 import ./rules/fence { Fence }
 import ./rules/line { Line, Station }
 import ./rules/piece { Piece }
+import ./rules/progress { Medal, Progress }
 import ./rules/ride
+import ./rules/solver
 import ./scene/run { Run }
+
+const storage_key = "every-chocolate"
 
 // When there's no exception to follow, the trial piece is dropped at an awkward angle.
 const awkward_start: Angle = 140
@@ -15,8 +20,9 @@ const awkward_start: Angle = 140
 // In the floor's units a second.
 const batch_speed = 310.0
 
-pub var kind = Kind.cordial
-var lines = Map<Text, Line>()
+live saved = storage.slot(storage_key, Progress {})
+
+pub var kind = @saved.value.last_kind
 
 // The angle that the player has chosen for the trial piece, if any.
 pub var followed: Angle? = none
@@ -24,34 +30,32 @@ pub var followed: Angle? = none
 // The latest batch, for as long as the chocolate and the fences are those that it began with.
 pub var current_run: Run? = none
 
-pub live counted = @current_run?.batch
-pub live is_riding = (@counted?.to_come else 0) > 0
 pub live piece = Piece(@kind.shape())
 pub live pocket = ride.pocket(@piece)
-pub live built = @lines.get(@kind.name) else Line {}
+pub live par = solver.par(@piece)
+pub live built = @saved.value.lines.get(@kind.name) else Line {}
+pub live is_at_par = @built.fences().size == @par
 pub live strands = braid.strands(@piece, @built.fences())
 pub live stubborn = braid.stubborn(@strands)
 pub live trial_start = @followed else @stubborn?.middle() else awkward_start
+pub live counted = @current_run?.batch
+pub live is_riding = (@counted?.to_come else 0) > 0
+pub live is_box_full = @counted?.filled_the_box() else false
+
+pub fn medal(of: Kind) -> Medal? { @saved.value.medal(of) }
 
 pub fn choose(chosen: Kind) {
-  if chosen == @kind { return }
   @kind = chosen
-  @current_run = none
   @followed = none
+  @saved.change(it => it.last_kind = chosen)
 }
 
 pub fn follow(start: Angle?) { @followed = start }
 
 pub fn set_fence(station: Station, to: Fence?) {
-  var changed = copy @built
-  changed.stations[station] = to
-  set_line(changed)
-}
-
-pub fn set_line(changed: Line) {
-  if changed == @built { return }
-  @lines[@kind.name] = changed
-  @current_run = none
+  if @built.stations[station] == to { return }
+  name = @kind.name
+  @saved.change(it => it.lines.get_or_insert(name, Line {}).stations[station] = to)
 }
 
 pub fn run_batch() {
@@ -61,6 +65,20 @@ pub fn run_batch() {
 
 pub fn skip_to_end() {
   if edit @current_run is some(moving) { moving.finish() }
+  award_medal()
+}
+
+fn award_medal() {
+  if not @is_box_full { return }
+  (packed_kind, earned) = (@kind, if @is_at_par { Medal.gold } else { Medal.silver })
+  @saved.change(it => it.award(packed_kind, earned))
+}
+
+// This also hears of changes that are made in another tab.
+task call_off_batch {
+  restart on @piece.shape, @built
+
+  @current_run = none
 }
 
 task drive_belt {
@@ -74,5 +92,6 @@ task drive_belt {
     seconds = min(now - last_frame, 300.0) / 1000.0
     last_frame = now
     if edit @current_run is some(moving) { moving.advance(batch_speed * seconds) }
+    award_medal()
   }
 }

@@ -9,6 +9,8 @@ pub fn side_name(piece: Piece, side: Side) -> Text {
   "{Char(u8.wrap(Int('A') + piece.sides().count(other => other < side)))}"
 }
 
+pub fn fence_count(count: Int) -> Text { count.with_noun("fence", "fences") }
+
 pub fn degrees(signed: Int) -> Text {
   if signed < 0 { "−{-signed}°" } else { "{signed}°" }
 }

@@ -1,4 +1,5 @@
 // The chocolates that the factory makes, from the easiest to the hardest.
+import json { Json }
 import ./shape { Coordinate, Corner, Point, Radius, Shape }
 
 pub table Kind | title: Str | blurb: Str {
@@ -11,6 +12,10 @@ pub table Kind | title: Str | blurb: Str {
   duck         | "Duck"     | "It can lean on its beak, its tail or its head. Watch the thinnest strand."
   shell        | "Shell"    | "Five sides, and nearly symmetrical. This one takes the whole belt."
 }
+
+Kind is Json
+
+pub fn Kind.next(self) -> Kind? { Kind.all.get(Int(self) + 1) }
 
 pub fn Kind.shape(self) -> Shape {
   match self {

@@ -2,6 +2,7 @@
 //
 // A piece settles against the fence's straight blade and slides along it. The blade ends in a curl,
 // which swings that side around until it lies along the belt, and lets go.
+import json { Json }
 import ./angle { Angle, wrap }
 import ./piece { Piece, Side }
 
@@ -18,7 +19,10 @@ pub table Steer | sign: Int {
   up            | -1
 }
 
+Steer is Json
+
 pub data Fence { steer: Steer, slant: Slant }
+Fence is Json
 
 // How a new fence is set.
 pub const usual = Fence { steer: :down, slant: 45 }

@@ -1,4 +1,5 @@
 // The stations along the belt, each of which may hold a fence.
+import json { Json }
 import ./fence { Fence }
 
 pub const station_count = 5
@@ -6,6 +7,7 @@ pub const station_count = 5
 pub type Station = Int where 0 <= it < station_count
 
 pub data Line { stations: [Fence?; station_count] = [none; station_count] }
+Line is Json
 
 // The fences in the order that a piece meets them.
 pub fn Line.fences(self) -> List<Fence> { @fences_before(station_count) }

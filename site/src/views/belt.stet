@@ -6,6 +6,7 @@ import ../paint/factory { Factory }
 import ../paint/ink
 import ../scene/floor
 import ../scene/route { Route }
+import ../words
 import ./grip
 
 // In the floor's units a second.
@@ -19,7 +20,7 @@ pub view Belt() {
     class.in-reach={grip.is_in_reach}
     class.held={grip.is_held}
     role="img"
-    aria-label="The belt, with {game.built.fences().size.with_noun("fence", "fences")}"
+    aria-label="The belt, with {words.fence_count(game.built.fences().size)}"
     on.pointerdown={grip.press(event)}
     on.pointermove={grip.move(event)}
     on.pointerup={grip.release(event)}

@@ -4,6 +4,7 @@ import ../game
 import ../paint/chocolate { Sprite }
 import ../paint/ink
 import ../paint/portrait
+import ../words
 
 pub view Order() {
   <section class="order">
@@ -14,7 +15,10 @@ pub view Order() {
       on.mount={paint(element)}
     ></canvas>
     <div>
-      <h2>{game.kind.title}</h2>
+      <header>
+        <h2>{game.kind.title}</h2>
+        if game.par is some(par) { <span class="badge">"Par: {words.fence_count(par)}"</span> }
+      </header>
       <p>{game.kind.blurb}</p>
     </div>
   </section>

@@ -1,5 +1,6 @@
 // The row of chocolates to choose from.
 import browser
+import icons { Icon }
 import widgets/tabs
 import ../game
 import ../paint/chocolate { Sprite }
@@ -21,6 +22,16 @@ pub view Picker() {
     view label(kind) {
       <canvas aria-hidden="true" on.mount={paint_thumbnail(element, kind, kind.shape())}></canvas>
       <span>{kind.title}</span>
+      if game.medal(kind) is some(medal) {
+        <span
+          class="medal"
+          class.gold={medal == :gold}
+          role="img"
+          aria-label={if medal == :gold { "Gold star" } else { "Silver star" }}
+        >
+          <Icon name={icons.star}/>
+        </span>
+      }
     }
   </tabs.Tabs>
 }

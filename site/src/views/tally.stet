@@ -2,11 +2,12 @@
 import icons { Icon }
 import ../game
 import ../rules/batch { Batch, dozen }
+import ../words
 
 pub view Tally() {
-  <section class="tally">
+  <section class="tally" tabindex="-1">
     <button
-      class="primary"
+      class.primary={not game.is_box_full}
       on.click={if game.is_riding { game.skip_to_end() } else { game.run_batch() }}
     >
       <Icon name={if game.is_riding { icons.fast_forward } else { icons.play }}/>
@@ -23,6 +24,9 @@ pub view Tally() {
         some(counted) => <Verdict counted={counted}/>
       }
     </p>
+    if game.is_box_full and game.kind.next() is some(next) {
+      <button class="primary" on.click={game.choose(next)}>"Next: {next.title}"</button>
+    }
   </section>
 }
 
@@ -31,6 +35,11 @@ view Verdict(counted: Batch) {
     "Changing a fence calls off the batch."
   } else if counted.filled_the_box() {
     <strong class="good">"A perfect box!"</strong>
+    if game.is_at_par {
+      " No line could do it with fewer fences."
+    } else if game.par is some(par) {
+      " It can be done with {words.fence_count(par)}."
+    }
   } else {
     "{counted.rejected} of {dozen} didn't fit. Follow the red strand to see why."
   }
