@@ -50,7 +50,11 @@ pub fn choose(chosen: Kind) {
   @saved.change(it => it.last_kind = chosen)
 }
 
-pub fn follow(start: Angle?) { @followed = start }
+// A batch that's over makes way for the trial piece.
+pub fn follow(start: Angle?) {
+  @followed = start
+  if not @is_riding { @current_run = none }
+}
 
 pub fn set_fence(station: Station, to: Fence?) {
   if @built.stations[station] == to { return }

@@ -18,16 +18,15 @@ pub fn degrees(signed: Int) -> Text {
 // What happens to a strand that's rejected.
 pub fn story(piece: Piece, strand: Strand) -> Text {
   count = strand.starts.size.with_noun("starting angle", "starting angles")
-  around = if strand.starts.size < 360 {
-    " around {degrees(angle.signed(strand.middle()))}"
-  } else {
-    ""
-  }
-
+  middle = degrees(angle.signed(strand.middle()))
   sides = strand.passages.map(passage => side_name(piece, passage.side)).join(" → ")
+  "{count} around {middle} will settle on side {sides}, and arrive {error(piece, strand)} off."
+}
+
+// How far a strand's pieces are from fitting their pockets.
+pub fn error(piece: Piece, strand: Strand) -> Text {
   heading = strand.passages.last()?.heading else strand.middle()
-  error = angle.signed(heading - ride.pocket(piece)).abs()
-  "{count}{around} will settle on side {sides}, and arrive {error}° off."
+  degrees(angle.signed(heading - ride.pocket(piece)).abs())
 }
 
 // The braid, for someone who can't see it.

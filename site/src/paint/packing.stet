@@ -3,7 +3,7 @@ import ../rules/angle { Angle }
 import ../rules/batch { dozen }
 import ../scene/route { Pose }
 import ../scene/run
-import ../scene/vector { at }
+import ../scene/vector { at, toward }
 import ./chocolate { Sprite }
 import ./ink { Pen }
 
@@ -25,12 +25,16 @@ pub fn paint_bin(pen: Pen) {
 
 // A rosette on the corner of a full box.
 pub fn paint_rosette(pen: Pen) {
-  knot = at(1258.0, 22.0)
-  for tip in [at(1232.0, 8.0), at(1272.0, 48.0), at(1240.0, 26.0), at(1254.0, 40.0)] {
-    ink.stroke(pen, [knot, tip], "#9c2748", 13.0)
-    ink.stroke(pen, [knot, tip], ink.raspberry, 10.0)
+  center = at(1257.0, 23.0)
+  for degrees in 0..360 by 36 {
+    ink.disc(pen, center + toward(F64(degrees)) * 14.0, 6.0, ink.raspberry)
   }
 
-  ink.disc(pen, knot, 13.0, ink.gold)
-  ink.label(pen, "✓", knot, "#6e4a12", size: 17)
+  ink.disc(pen, center, 13.0, ink.cream)
+  ink.stroke(
+    pen,
+    [center + at(-6.0, 0.0), center + at(-2.0, 5.0), center + at(6.0, -5.0)],
+    "#9c2748",
+    3.0,
+  )
 }

@@ -17,7 +17,7 @@ pub fn pocket_position(place: Int) -> Vector {
 // The rows are staggered, so that the rejects look like a heap.
 fn bin_position(place: Int) -> Vector {
   (column, row) = (place % 4, place / 4)
-  at(F64(1106 + 36 * column + 12 * (row % 2)), F64(394 - 20 * row + 6 * (column % 2)))
+  at(F64(1106 + 37 * column + 10 * (row % 2)), F64(394 - 20 * row + 6 * (column % 2)))
 }
 
 pub type Run { pub readonly batch: Batch, pub readonly travel: F64 = 0.0, routes: List<Route> }

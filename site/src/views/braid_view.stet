@@ -9,6 +9,7 @@ import ../rules/angle
 import ../scene/floor
 import ../scene/plait
 import ../words
+import ../rules/braid
 
 pub view Braid() {
   task repaint {
@@ -30,14 +31,13 @@ pub view Exception() {
       <strong>"Press a + on the belt to add a fence, and drag it to turn it."</strong>
       " Each thread below is a way that a piece can be dropped."
     } else if game.stubborn is some(strand) {
-      <strong class="bad">
-        if game.strands.size > 1 {
-          "The stubborn exception: "
-        } else {
-          "All alike, but not facing forward: "
-        }
-      </strong>
-      {words.story(game.piece, strand)}
+      if braid.ropes(game.strands, strand.passages.size - 1).size == 1 {
+        <strong class="bad">"All alike, but not facing forward."</strong>
+        " Every piece arrives {words.error(game.piece, strand)} off."
+      } else {
+        <strong class="bad">"The stubborn exception: "</strong>
+        {words.story(game.piece, strand)}
+      }
     } else {
       <strong class="good">"No exceptions."</strong>
       " All 360 starting angles arrive ready for the box."

@@ -40,3 +40,10 @@ test "the trial piece follows the exception, unless it's given an angle of its o
   tab.click("Follow the exception")
   expect tab.value("Trial piece's angle") == "-148"
 }
+
+test "one rope that faces the wrong way isn't called an exception" {
+  tab = open_game(title: "Heart")
+  for number, slant in [20, 45, 60] { add_fence(tab, number + 1, slant) }
+  expect tab.texts(css(".exception"))
+    == ["All alike, but not facing forward. Every piece arrives 136° off."]
+}

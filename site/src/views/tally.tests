@@ -42,6 +42,11 @@ test "pieces that are all alike but upside down are rejected, and flipping the f
   wait(1s)
   expect counts(tab) == [12, 0, 0] and tab.is_visible("A perfect box!")
   expect filled_pockets(tab) == 12
+
+  // Turning to the trial piece clears the finished batch away.
+  tab.type("Trial piece's angle", "10")
+  wait(1s)
+  expect filled_pockets(tab) == 0
 }
 
 test "changing a fence or the chocolate calls off a batch" {
