@@ -70,6 +70,17 @@ h1 em { color: var(--gold) }
 .tally dt { color: var(--faint); font-size: 0.8rem }
 .tally dd { margin: 0; font-size: 1.7rem; font-weight: 700; line-height: 1.1 }
 .verdict { min-height: 2lh; color: var(--faint) }
+.tools { display: grid; grid-template-columns: 1fr 1fr; gap: 0 8px; outline: none }
+.hint { display: flex; grid-column: 1 / -1; align-items: center; justify-content: space-between; gap: 8px }
+.hint:has(p) { margin-top: 10px }
+.hint button { flex: none }
+.factory button:not(.primary, .ghost, [role=tab]) { background: #43291f }
+.factory button:not(.primary, .ghost, [role=tab], :disabled):hover { background: #563528 }
+
+.help { background: var(--panel) }
+.help h2 { font: 600 1.5rem var(--font-heading) }
+.help p { margin-top: 12px; color: var(--cream) }
+.help strong { color: var(--gold) }
 
 /* The belt, its controls and the braid line up, so these columns match scene/floor.stet. */
 .bench { align-self: start; overflow-x: auto; border-radius: 14px; background: var(--panel) }

@@ -1,22 +1,26 @@
 import widgets/tabs
+import widgets/toasts
 import widgets/tooltips
 import ./views/belt { Belt }
 import ./views/braid_view { Braid, Exception }
 import ./views/grip
+import ./views/help { Help }
 import ./views/order { Order }
 import ./views/picker { Picker }
 import ./views/stations { Stations }
 import ./views/tally { Tally }
+import ./views/tools { Tools }
 
 view Page() {
   <main class="factory dark" on.keydown.escape={grip.cancel()}>
     <header>
       <h1>"Every Chocolate " <em>"Facing Forward"</em></h1>
       <p>"No sensors, no hands. Just a belt and a few slanted fences."</p>
+      <Help/>
     </header>
     <Picker/>
     <tabs.Panel id="kinds" class="workshop">
-      <aside><Order/><Tally/></aside>
+      <aside><Order/><Tally/><Tools/></aside>
       <div class="bench">
         <Belt/>
         <Stations/>
@@ -24,6 +28,7 @@ view Page() {
         <Braid/>
       </div>
     </tabs.Panel>
+    <toasts.ToastList/>
     <tooltips.Tooltips/>
   </main>
 }

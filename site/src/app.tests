@@ -9,3 +9,11 @@ test "choosing a chocolate shows its card" {
   expect tab.texts(css(".order h2")) == ["Heart"]
   expect tab.is_visible(role(:img, "Heart, with 3 flat sides"))
 }
+
+test "the help opens and closes" {
+  tab = open_tab("/")
+  tab.click("How it works")
+  expect tab.has_text(role(:dialog), "balance point")
+  tab.click("Back to the belt")
+  expect tab.count(role(:dialog)) == 0
+}

@@ -1,5 +1,6 @@
 // What the player has chosen and built, and the batch that's on the belt.
 import storage
+import widgets/toasts
 import ./rules/angle { Angle }
 import ./rules/assortment { Kind }
 import ./rules/batch { dozen }
@@ -60,6 +61,16 @@ pub fn set_fence(station: Station, to: Fence?) {
   if @built.stations[station] == to { return }
   name = @kind.name
   @saved.change(it => it.lines.get_or_insert(name, Line {}).stations[station] = to)
+}
+
+pub action clear_belt() {
+  overlap if running
+
+  (name, cleared) = (@kind.name, @built)
+  @saved.change(it => it.lines[name] = Line {})
+  if await toasts.show_with_button("Cleared the fences for {@kind.title}.", "Undo") {
+    @saved.change(it => it.lines[name] = cleared)
+  }
 }
 
 pub fn run_batch() {

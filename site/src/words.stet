@@ -1,8 +1,10 @@
 // How the page names things.
 import ./rules/angle
 import ./rules/braid { Strand }
+import ./rules/fence { Fence }
 import ./rules/piece { Piece, Side }
 import ./rules/ride
+import ./rules/solver { Hint }
 
 // Sides are lettered clockwise.
 pub fn side_name(piece: Piece, side: Side) -> Text {
@@ -37,4 +39,14 @@ pub fn merging(strands: [Strand]) -> Text {
   }
 
   text
+}
+
+pub fn setting(of: Fence) -> Text { "{of.slant}° {of.steer.name}" }
+
+pub fn advice(hint: Hint) -> Text {
+  place = ["first", "second", "third", "fourth", "fifth"][hint.station]
+  match hint.fence {
+    some(wanted) => "Try {setting(wanted)} at the {place} station."
+    none => "Remove the fence at the {place} station."
+  }
 }

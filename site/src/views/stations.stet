@@ -3,6 +3,7 @@ import icons { Icon }
 import ../game
 import ../rules/fence { Fence, Slant }
 import ../rules/line { Station }
+import ../words
 import ./braid_view { TrialAngle }
 
 pub view Stations() {
@@ -40,7 +41,7 @@ view Settings(station: Station, placed: Fence) {
     on.click={game.set_fence(station, placed.flipped())}
   >
     <Icon name={if placed.steer == :down { icons.arrow_down_right } else { icons.arrow_up_right }}/>
-    "{placed.slant}° {placed.steer.name}"
+    {words.setting(placed)}
   </button>
   <button
     class="ghost small icon"
@@ -53,7 +54,7 @@ view Settings(station: Station, placed: Fence) {
   <input
     type="range"
     aria-label="Slant of fence {station + 1}"
-    aria-valuetext="{placed.slant} degrees {placed.steer.name}"
+    aria-valuetext={words.setting(placed)}
     min={fence.shallowest}
     max={fence.steepest}
     step={fence.notch}

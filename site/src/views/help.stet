@@ -1,0 +1,44 @@
+// How the game works.
+import icons { Icon }
+import widgets/dialog
+
+pub view Help() {
+  var is_open = false
+
+  <button class="ghost small" on.click={@is_open = true}>
+    <Icon name={icons.book_open}/>"How it works"
+  </button>
+  if @is_open {
+    <dialog.Dialog class="help" aria-label="How it works" on.close={@is_open = false}>
+      <h2>"How it works"</h2>
+      <p>
+        <strong>"The job."</strong>
+        " Chocolates drop onto the belt any way around, and the box takes them only one way."
+        " Add fences until they all fit, and run a batch."
+      </p>
+      <p>
+        <strong>"A fence."</strong>
+        " The belt presses a piece against it, and the piece rolls whichever way brings its gold"
+        " balance point closer, until it's on a flat side. The curled tip lays that side along the"
+        " belt. So pieces that leave on the same side are alike from then on."
+      </p>
+      <p>
+        <strong>"The braid."</strong>
+        " Height shows how a piece is turned. The first fence gathers the 360 starting angles into a"
+        " strand for each lettered side, whatever its slant. Each later fence can twist strands"
+        " together. You want one rope, in the green band."
+      </p>
+      <p>
+        <strong>"The stubborn exception."</strong>
+        " The red strand is the thinnest one that's still rejected. One of its pieces rides last in"
+        " every batch, so you can't win by luck."
+      </p>
+      <p>
+        <strong>"Stars."</strong>" A full box earns silver, or gold if you used the fewest fences."
+      </p>
+      <footer>
+        <button class="primary" on.click={@is_open = false}>"Back to the belt"</button>
+      </footer>
+    </dialog.Dialog>
+  }
+}

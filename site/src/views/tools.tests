@@ -1,0 +1,39 @@
+import test_tabs { css }
+import ../playing { add_fence, choose, counts, fences, open_game, run_whole_batch }
+
+with test_tabs
+
+test "hints lead all the way to a full box" {
+  set_time_limit(120s)
+  tab = open_game(title: "Shell")
+  for _ in 0..5 {
+    tab.click("Hint")
+    tab.click("Do it")
+  }
+
+  expect tab.is_disabled("Hint")
+  run_whole_batch(tab)
+  expect counts(tab) == [12, 0, 0]
+}
+
+test "a hint goes away when the fences change" {
+  tab = open_game(title: "Drop")
+  add_fence(tab, 1, 45)
+  tab.click("Hint")
+  expect tab.texts(css(".hint p")) == ["Try 70° up at the second station."]
+  tab.click("Flip fence 1")
+  expect tab.texts(css(".hint p")) == []
+}
+
+test "clearing can be undone, even after choosing another chocolate" {
+  tab = open_game()
+  expect tab.is_disabled("Clear")
+  add_fence(tab, 3, -35)
+  tab.click("Clear")
+  expect fences(tab) == []
+  choose(tab, "Duck")
+  tab.click("Undo")
+  expect fences(tab) == []
+  choose(tab, "Cordial")
+  expect fences(tab) == ["35° up"]
+}
