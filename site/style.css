@@ -32,6 +32,7 @@ html, body { background: var(--cocoa) }
 .factory > header p { flex: 1; color: var(--faint) }
 h1, h2, p { margin: 0 }
 h1 { font-size: 1.9rem; font-weight: 600; line-height: 1.15 }
+.factory h2 { font: 600 1.5rem var(--font-heading) }
 h1 em { color: var(--gold) }
 
 /* The row of chocolates */
@@ -62,7 +63,7 @@ h1 em { color: var(--gold) }
 .workshop > aside > section { padding: 14px 16px; border-radius: 14px; background: var(--panel) }
 .order canvas { display: block; width: 190px; aspect-ratio: 1; margin: 0 auto 6px }
 .order header { display: flex; align-items: center; justify-content: space-between; gap: 8px }
-.order h2 { font: 600 1.5rem var(--font-heading) }
+.order button { width: 100%; margin-top: 8px }
 .order p { margin-top: 4px; color: var(--faint) }
 .tally { display: grid; gap: 10px; outline: none }
 .tally dl { display: grid; grid-template-columns: repeat(3, 1fr); gap: 0; margin: 0; text-align: center }
@@ -77,10 +78,16 @@ h1 em { color: var(--gold) }
 .factory button:not(.primary, .ghost, [role=tab]) { background: #43291f }
 .factory button:not(.primary, .ghost, [role=tab], :disabled):hover { background: #563528 }
 
-.help { background: var(--panel) }
-.help h2 { font: 600 1.5rem var(--font-heading) }
+/* The dialogs */
+dialog { background: var(--panel) }
 .help p { margin-top: 12px; color: var(--cream) }
 .help strong { color: var(--gold) }
+.kitchen { width: min(700px, 100vw - 24px); max-width: none }
+.kitchen footer { align-items: center }
+.kitchen footer p { flex: 1; color: var(--gold) }
+.counter { display: flex; flex-wrap: wrap; align-items: center; justify-content: center; gap: 20px; margin-top: 14px }
+#worktop { width: min(330px, 100%); aspect-ratio: 1; cursor: grab; touch-action: none }
+.sliders { display: grid; flex: 1 1 240px; grid-template-columns: repeat(2, minmax(0, 1fr)); gap: 8px 16px }
 
 /* The belt, its controls and the braid line up, so these columns match scene/floor.stet. */
 .bench { align-self: start; overflow-x: auto; border-radius: 14px; background: var(--panel) }

@@ -11,7 +11,9 @@ import ./rules/piece { Piece }
 import ./rules/progress { Medal, Progress }
 import ./rules/ride
 import ./rules/solver
+import ./scene/handles { Handle }
 import ./scene/run { Run }
+import ./scene/vector { Vector }
 
 const storage_key = "every-chocolate"
 
@@ -31,7 +33,8 @@ pub var followed: Angle? = none
 // The latest batch, for as long as the chocolate and the fences are those that it began with.
 pub var current_run: Run? = none
 
-pub live piece = Piece(@kind.shape())
+pub live own_mold = @saved.value.own_mold
+pub live piece = Piece(@kind.shape(own_mold: @own_mold))
 pub live pocket = ride.pocket(@piece)
 pub live par = solver.par(@piece)
 pub live built = @saved.value.lines.get(@kind.name) else Line {}
@@ -61,6 +64,10 @@ pub fn set_fence(station: Station, to: Fence?) {
   if @built.stations[station] == to { return }
   name = @kind.name
   @saved.change(it => it.lines.get_or_insert(name, Line {}).stations[station] = to)
+}
+
+pub fn reshape(handle: Handle, point: Vector) {
+  @saved.change(it => it.remold(handles.pulled(it.own_mold, handle, point)))
 }
 
 pub action clear_belt() {

@@ -50,3 +50,10 @@ pub fn advice(hint: Hint) -> Text {
     none => "Remove the fence at the {place} station."
   }
 }
+
+pub fn side_count(piece: Piece) -> Text { piece.sides().size.with_noun("flat side", "flat sides") }
+
+pub fn prospects(par: Int?) -> Text {
+  count = par else return "Five fences can't pack it, so make it more lopsided."
+  "It can be packed with {fence_count(count)}."
+}

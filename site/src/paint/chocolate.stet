@@ -18,20 +18,21 @@ table Coating | body: Str | shine: Str | shade: Str | piping: Str {
 table coating_of(kind: Kind) -> Coating {
   :cordial or :wedge or :cat => :dark
   :drop or :fish or :shell   => :milk
-  :duck                      => :caramel
+  :duck or :homemade         => :caramel
   :heart                     => :ruby
 }
 
 // The lines that are piped on top, as SVG paths in the shape's units.
 table piping_of(kind: Kind) -> Str {
-  :cordial => "M-40 -18 Q-26 -58 -14 -30 T12 -32 T40 -22"
-  :drop    => "M-60 2 Q-58 -24 -34 -27 M12 4 L4 30 M34 18 L29 33"
-  :fish    => "M52 -10 l1 0 M28 -28 Q40 0 28 28 M-20 -10 Q-26 0 -20 10"
-  :wedge   => "M-46 -42 L62 38 M-46 -14 L-46 38 L-38 38"
-  :cat     => "M-38 -2 q9 -11 18 0 M20 -2 q9 -11 18 0 M-18 30 q9 10 18 0 q9 10 18 0 M-58 24 l16 -3 M58 24 l-16 -3"
-  :heart   => "M-68 -26 Q-66 -54 -38 -56 M40 -56 Q58 -58 64 -42"
-  :duck    => "M42 -52 l1 0 M-46 22 Q-34 54 4 46 Q24 40 26 22"
-  :shell   => "M-16 36 L-66 -2 M-9 24 L-44 -42 M0 20 L0 -60 M9 24 L44 -42 M16 36 L66 -2 M-20 58 L20 58"
+  :cordial  => "M-40 -18 Q-26 -58 -14 -30 T12 -32 T40 -22"
+  :drop     => "M-60 2 Q-58 -24 -34 -27 M12 4 L4 30 M34 18 L29 33"
+  :fish     => "M52 -10 l1 0 M28 -28 Q40 0 28 28 M-20 -10 Q-26 0 -20 10"
+  :wedge    => "M-46 -42 L62 38 M-46 -14 L-46 38 L-38 38"
+  :cat      => "M-38 -2 q9 -11 18 0 M20 -2 q9 -11 18 0 M-18 30 q9 10 18 0 q9 10 18 0 M-58 24 l16 -3 M58 24 l-16 -3"
+  :heart    => "M-68 -26 Q-66 -54 -38 -56 M40 -56 Q58 -58 64 -42"
+  :duck     => "M42 -52 l1 0 M-46 22 Q-34 54 4 46 Q24 40 26 22"
+  :shell    => "M-16 36 L-66 -2 M-9 24 L-44 -42 M0 20 L0 -60 M9 24 L44 -42 M16 36 L66 -2 M-20 58 L20 58"
+  :homemade => "M-8 -14 L0 -24 L8 -14"
 }
 
 pub type Sprite { body: Path2D, piping: Path2D, coating: Coating, balance: Vector, scale: F64 }

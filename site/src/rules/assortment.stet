@@ -1,5 +1,6 @@
-// The chocolates that the factory makes, from the easiest to the hardest.
+// The chocolates that the factory makes, from the easiest to the hardest, and then the player's.
 import json { Json }
+import ./mold { Mold }
 import ./shape { Coordinate, Corner, Point, Radius, Shape }
 
 pub table Kind | title: Str | blurb: Str {
@@ -11,13 +12,14 @@ pub table Kind | title: Str | blurb: Str {
   heart        | "Heart"    | "It's only a little lopsided, and that little is all you have to work with."
   duck         | "Duck"     | "It can lean on its beak, its tail or its head. Watch the thinnest strand."
   shell        | "Shell"    | "Five sides, and nearly symmetrical. This one takes the whole belt."
+  homemade     | "Your own" | "Mold any shape that you like, and see whether fences can tame it."
 }
 
 Kind is Json
 
 pub fn Kind.next(self) -> Kind? { Kind.all.get(Int(self) + 1) }
 
-pub fn Kind.shape(self) -> Shape {
+pub fn Kind.shape(self, own_mold: Mold = Mold {}) -> Shape {
   match self {
     :cordial => outline(0, 24, [(0, -8, 70), (20, 34, 30), (-20, 34, 30)])
     :drop => outline(-14, 8, [(-34, 0, 48), (80, 40, 8)])
@@ -38,6 +40,7 @@ pub fn Kind.shape(self) -> Shape {
       (-66, -2, 22), (-26, 0, 4), (-42, -38, 24), (-8, -12, 4), (0, -54, 25), (8, -12, 4),
       (42, -38, 24), (26, 0, 4), (66, -2, 22), (20, 46, 6), (32, 64, 6), (-32, 64, 6), (-20, 46, 6),
     ])
+    :homemade => own_mold.shape()
   }
 }
 

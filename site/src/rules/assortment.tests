@@ -7,8 +7,8 @@ test "every pocket faces forward" {
 }
 
 // These numbers come from a separate search, which tried every line of up to five fences.
-test "each chocolate can be packed, and they get harder" {
-  expect Kind.all.map(kind => solver.par(Piece(kind.shape())) else 0) == [1, 2, 3, 3, 4, 4, 4, 5]
+test "each chocolate can be packed, and the factory's get harder" {
+  expect Kind.all.map(kind => solver.par(Piece(kind.shape())) else 0) == [1, 2, 3, 3, 4, 4, 4, 5, 4]
 }
 
 // A model that shares nothing with the rules. The fence pushes on whichever corner touches it, and
@@ -24,6 +24,13 @@ fn settle_by_torque(outline: Shape, facing: F64) -> F64 {
   }
 
   degrees
+}
+
+test "a homemade piece stays on each of its sides under the fence's torque" (own_mold: Mold) {
+  piece = Piece(own_mold.shape())
+  for side in piece.sides() {
+    expect (settle_by_torque(piece.shape, F64(side)) - F64(side)).abs() <= 1.0
+  }
 }
 
 fn is_within_a_degree(a: F64, b: F64) -> Bool { (a - b + 1.0).floor_mod(360.0) <= 2.0 }

@@ -2,6 +2,7 @@
 import json { Json }
 import ./assortment { Kind }
 import ./line { Line }
+import ./mold { Mold }
 
 // A full box earns silver, and gold if no fewer fences could have filled it.
 pub type Medal = silver | gold
@@ -12,6 +13,7 @@ pub data Progress {
   last_kind: Kind = :cordial,
   lines: Map<Text, Line> = Map(),
   medals: Map<Text, Medal> = Map(),
+  own_mold: Mold = Mold {},
 }
 
 Progress is Json
@@ -22,4 +24,11 @@ pub fn Progress.award(edit self, kind: Kind, earned: Medal) {
   claim @medal(kind) == if old @medal(kind) == :gold { Medal.gold } else { earned }
 
   if @medal(kind) != :gold { @medals[kind.name] = earned }
+}
+
+// A new shape is a new puzzle, so the old one's medal goes.
+pub fn Progress.remold(edit self, changed: Mold) {
+  if changed == @own_mold { return }
+  @own_mold = changed
+  _ = @medals.swap_remove(Kind.homemade.name)
 }

@@ -1,4 +1,5 @@
 import ../rules/assortment { Kind }
+import ../rules/mold { Mold }
 import ../rules/samples { down, up }
 import ./vector { toward }
 
@@ -55,4 +56,8 @@ test "on an empty belt, a piece rides straight down the middle" {
   route = Route(Piece(Kind.fish.shape()), Line {}, 40)
   expect route.pose_at(503.0) == Pose { position: at(547.0, 224.0), heading: 40.0 }
   expect route.pose_at(-5.0).position.x == 44.0 and route.pose_at(5000.0).position.x == 1050.0
+}
+
+test "a homemade piece rides as fairly as the others" (own_mold: Mold, built: Line, start: Angle) {
+  expect_a_fair_ride(Piece(own_mold.shape()), built, start)
 }

@@ -5,13 +5,16 @@ import ../paint/chocolate { Sprite }
 import ../paint/ink
 import ../paint/portrait
 import ../words
+import ./kitchen { Kitchen }
 
 pub view Order() {
+  var is_reshaping = false
+
   <section class="order">
     <canvas
       key={game.piece.shape}
       role="img"
-      aria-label="{game.kind.title}, with {game.piece.sides().size.with_noun("flat side", "flat sides")}"
+      aria-label="{game.kind.title}, with {words.side_count(game.piece)}"
       on.mount={paint(element)}
     ></canvas>
     <div>
@@ -19,9 +22,15 @@ pub view Order() {
         <h2>{game.kind.title}</h2>
         if game.par is some(par) { <span class="badge">"Par: {words.fence_count(par)}"</span> }
       </header>
-      <p>{game.kind.blurb}</p>
+      <p>
+        {if game.par is none { words.prospects(none) } else { game.kind.blurb }}
+      </p>
+      if game.kind == :homemade {
+        <button class="small" on.click={@is_reshaping = true}>"Reshape it"</button>
+      }
     </div>
   </section>
+  if @is_reshaping { <Kitchen on.close={@is_reshaping = false}/> }
 }
 
 fn paint(canvas: HTMLCanvasElement) {

@@ -20,7 +20,12 @@ pub view Picker() {
     on.select={game.choose(value)}
   >
     view label(kind) {
-      <canvas aria-hidden="true" on.mount={paint_thumbnail(element, kind, kind.shape())}></canvas>
+      outline = kind.shape(own_mold: game.own_mold)
+      <canvas
+        key={outline}
+        aria-hidden="true"
+        on.mount={paint_thumbnail(element, kind, outline)}
+      ></canvas>
       <span>{kind.title}</span>
       if game.medal(kind) is some(medal) {
         <span

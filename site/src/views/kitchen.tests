@@ -1,0 +1,63 @@
+import test_tabs { BrowserTab, css }
+import ../playing { counts, open_game, run_whole_batch }
+
+with test_tabs
+
+fn open_kitchen() -> BrowserTab {
+  tab = open_game(title: "Your own")
+  tab.click("Reshape it")
+  tab
+}
+
+// The worktop is 220 of the shape's units wide.
+fn point(tab: BrowserTab, x: F64, y: F64) {
+  unit = tab.bounding_box(css("#worktop")).width / 220.0
+  tab.point_at(css("#worktop"), (x + 110.0) * unit, (y + 110.0) * unit)
+}
+
+test "corners and the balance point can be dragged, but only so far" {
+  set_time_limit(120s)
+  tab = open_kitchen()
+  point(tab, 50.0, 0.0)
+  tab.pointer_down()
+  point(tab, 70.0, 15.0)
+  tab.pointer_up()
+  point(tab, 8.0, 8.0)
+  tab.pointer_down()
+  point(tab, -100.0, 5.0)
+  tab.pointer_up()
+  tab.reload()
+  tab.click("Reshape it")
+  expect ["Corner 3", "Balance across", "Balance down"].map(name => tab.value(name))
+    == ["70", "-24", "5"]
+}
+
+test "a symmetrical chocolate can't be packed, and the page says so" {
+  set_time_limit(120s)
+  tab = open_kitchen()
+  for corner in 1..=8 {
+    tab.type("Corner {corner}", if corner % 2 == 0 { "80" } else { "40" })
+  }
+
+  tab.type("Balance across", "0")
+  tab.type("Balance down", "0")
+  expect tab.has_text(css(".kitchen"), "It has 4 flat sides. Five fences can't pack it")
+  tab.click("Done")
+  expect tab.is_disabled("Hint") and tab.has_text(css(".order"), "Five fences can't pack it")
+}
+
+test "a star belongs to the shape that earned it" {
+  set_time_limit(120s)
+  tab = open_game(title: "Your own")
+  while not tab.is_disabled("Hint") {
+    tab.click("Hint")
+    tab.click("Do it")
+  }
+
+  run_whole_batch(tab)
+  expect tab.count(css(".medal")) == 1
+  tab.click("Reshape it")
+  tab.type("Corner 1", "50")
+  tab.click("Done")
+  expect tab.count(css(".medal")) == 0 and counts(tab) == [0, 0, 12]
+}
