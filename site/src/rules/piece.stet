@@ -32,6 +32,11 @@ pub fn Piece.rests_on(self, side: Side) -> Bool {
 // The sides that can stay against a fence, in clockwise order.
 pub fn Piece.sides(self) -> List<Side> { angle.every_angle.filter(side => @rests_on(side)) }
 
+// Which way the point of contact moves as the piece starts to roll, where 1 is clockwise.
+pub fn Piece.tipping(self, facing: Angle) -> Int {
+  if @is_closer(wrap(facing + 1), wrap(facing - 1)) { 1 } else { -1 }
+}
+
 // The side that ends up against a fence, when the piece meets it with `facing` turned toward it.
 pub fn Piece.settle(self, facing: Angle) -> Side {
   claim terminates
@@ -45,7 +50,7 @@ pub fn Piece.settle(self, facing: Angle) -> Side {
   claim @shape.reach(result) <= @shape.reach(wrap(result - 1))
   claim @shape.reach(result) <= @shape.reach(wrap(result + 1))
 
-  step = if @is_closer(wrap(facing + 1), wrap(facing - 1)) { 1 } else { -1 }
+  step = @tipping(facing)
   var at = facing
   while @is_closer(wrap(at + step), at) {
     decreases (@reaches[at] - Int.min_value(), at)

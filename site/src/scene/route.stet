@@ -4,7 +4,6 @@ import ../rules/angle { Angle }
 import ../rules/line { Line }
 import ../rules/piece { Piece, Side }
 import ../rules/ride
-import ../rules/shape { Shape }
 import ./floor { Blade, gap }
 import ./vector { Vector, at, dot, ease, mix }
 
@@ -24,7 +23,7 @@ pub fn Route.new(piece: Piece, built: Line, start: Angle) -> Route {
   var heading = start
   blades = floor.blades(built)
   for number, passage in ride.passages(piece, built.fences(), start) {
-    route.pass(blades[number], piece.shape, heading, passage.side)
+    route.pass(blades[number], piece, heading, passage.side)
     heading = passage.heading
   }
 
@@ -60,30 +59,31 @@ fn Route.carry_to(edit self, x: F64) {
   @add(travel + x - pose.position.x, at(x, pose.position.y), pose.heading)
 }
 
-fn Route.pass(edit self, blade: Blade, outline: Shape, heading: Angle, side: Side) {
+fn Route.pass(edit self, blade: Blade, piece: Piece, heading: Angle, side: Side) {
   facing = blade.fence.facing(heading)
   from = @last().pose.position
-  clearance = dot(from - blade.pivot, blade.outward()) - gap(outline, facing)
+  clearance = dot(from - blade.pivot, blade.outward()) - gap(piece.shape, facing)
   @carry_to(from.x - clearance / blade.outward().x)
 
   // A steep fence holds pieces back more than a shallow one, but it holds every piece back by the
   // same amount. So they keep their order and their spacing.
   delay = F64(blade.fence.slant)
   time = blade.curl_center().x - @last().pose.position.x + delay
-  @slide(blade, outline, facing, side, time - delay / 2.0)
-  @round_curl(blade, gap(outline, side), delay / 2.0)
+  @slide(blade, piece, facing, side, time - delay / 2.0)
+  @round_curl(blade, gap(piece.shape, side), delay / 2.0)
 }
 
 // Slides to the blade's nose, while rolling from `facing` onto `side`.
-fn Route.slide(edit self, blade: Blade, outline: Shape, facing: Angle, side: Side, time: F64) {
+fn Route.slide(edit self, blade: Blade, piece: Piece, facing: Angle, side: Side, time: F64) {
   Waypoint { travel, pose } = @last()
   touched = dot(pose.position - blade.pivot, blade.along())
-  roll = F64(angle.signed(side - facing))
+  way = piece.tipping(facing)
+  roll = F64(way * angle.wrap(way * (side - facing)))
   for step in 1..=steps_per_turn {
     share = F64(step) / F64(steps_per_turn)
-    rolled = (roll * ease(share / 0.85)).round().to_int_clamped(-180, 180)
+    rolled = (roll * ease(share / 0.85)).round().to_int_clamped(-360, 360)
     foot = blade.pivot + blade.along() * mix(touched, floor.nose_length, share)
-    position = foot + blade.outward() * gap(outline, angle.wrap(facing + rolled))
+    position = foot + blade.outward() * gap(piece.shape, angle.wrap(facing + rolled))
     @add(travel + time * share, position, pose.heading - F64(rolled))
   }
 }

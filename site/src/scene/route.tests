@@ -1,6 +1,7 @@
 import ../rules/assortment { Kind }
 import ../rules/mold { Mold }
 import ../rules/samples { down, up }
+import ../rules/shape { Shape }
 import ./vector { toward }
 
 // The circles at a piece's corners, as centers and radii on the floor.
@@ -60,4 +61,13 @@ test "on an empty belt, a piece rides straight down the middle" {
 
 test "a homemade piece rides as fairly as the others" (own_mold: Mold, built: Line, start: Angle) {
   expect_a_fair_ride(Piece(own_mold.shape()), built, start)
+}
+
+test "a piece that rolls the long way around is shown doing so" {
+  top_heavy = Mold { lengths: [30, 30, 30, 90, 60, 30, 30, 30], across: 0, down: -24 }
+  route =
+    Route(Piece(top_heavy.shape()), Line { stations: [down(45), none, none, none, none] }, 252)
+
+  // It rolls through 184 degrees on the blade, and the curl turns it 45 more.
+  expect route.last().pose.heading == 23.0
 }
