@@ -90,8 +90,15 @@ dialog { background: var(--panel) }
 .sliders { display: grid; flex: 1 1 240px; grid-template-columns: repeat(2, minmax(0, 1fr)); gap: 8px 16px }
 
 /* The belt, its controls and the braid line up, so these columns match scene/floor.stet. */
-.bench { align-self: start; overflow-x: auto; border-radius: 14px; background: var(--panel) }
-.bench > * { min-width: 880px }
+.bench {
+  display: grid;
+  grid-template-columns: minmax(880px, 1fr);
+  align-self: start;
+  overflow-x: auto;
+  border-radius: 14px;
+  background: var(--panel);
+}
+
 .bench canvas { display: block; width: 100%; max-width: none }
 .belt { aspect-ratio: 1280 / 448 }
 .in-reach { cursor: grab }
@@ -126,3 +133,24 @@ dialog { background: var(--panel) }
 .exception strong { color: var(--cream) }
 .factory .good { color: var(--mint) }
 .factory .bad { color: var(--raspberry) }
+
+.swipe-note { display: none; color: var(--faint); font-size: 0.8rem; text-align: center }
+
+@media (max-width: 1180px) {
+  .workshop { grid-template-columns: repeat(2, minmax(0, 1fr)) }
+  .workshop > aside { display: contents }
+  .order { display: flex; align-items: center; gap: 14px }
+  .order canvas { flex: none; width: 116px; margin: 0 }
+  .order header { flex-wrap: wrap; justify-content: start }
+  .bench { grid-area: 2 / 1 / auto / -1 }
+  .tools { grid-column: 1 / -1 }
+}
+
+@media (max-width: 920px) {
+  .factory { padding-inline: 10px }
+  h1 { font-size: 1.5rem }
+  .workshop { grid-template-columns: minmax(0, 1fr) }
+  .swipe-note { display: block; grid-row: 3 }
+  .bench { grid-row: 4 }
+  .exception { position: sticky; left: 0; max-width: calc(100vw - 20px); min-height: 3lh }
+}

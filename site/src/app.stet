@@ -1,3 +1,4 @@
+import widgets/floating
 import widgets/tabs
 import widgets/toasts
 import widgets/tooltips
@@ -21,6 +22,7 @@ view Page() {
     <Picker/>
     <tabs.Panel id="kinds" class="workshop">
       <aside><Order/><Tally/><Tools/></aside>
+      <p class="swipe-note">"Scroll the belt sideways to reach the box →"</p>
       <div class="bench">
         <Belt/>
         <Stations/>
@@ -29,6 +31,6 @@ view Page() {
       </div>
     </tabs.Panel>
     <toasts.ToastList/>
-    <tooltips.Tooltips/>
+    <tooltips.Tooltips placement={floating.Placement { side: :top, align: :center }}/>
   </main>
 }

@@ -1,4 +1,5 @@
 import test_tabs { css, open_tab, role }
+import ./playing { counts, fences, open_game }
 
 with test_tabs
 
@@ -16,4 +17,27 @@ test "the help opens and closes" {
   expect tab.has_text(role(:dialog), "balance point")
   tab.click("Back to the belt")
   expect tab.count(role(:dialog)) == 0
+}
+
+test "a newcomer finds one fence, which only needs flipping" {
+  tab = open_tab("/")
+  expect fences(tab) == ["45° down"] and tab.has_text(css(".exception"), "180° off")
+  tab.click("Flip fence 2")
+  expect tab.has_text(css(".exception"), "No exceptions.")
+}
+
+test "on a phone, only the bench scrolls sideways" {
+  tab = open_game(title: "Your own")
+  tab.resize(390, 800)
+  expect not tab.overflows_horizontally(css("html")) and tab.overflows_horizontally(css(".bench"))
+  tab.click("Reshape it")
+  expect not tab.overflows_horizontally(role(:dialog))
+}
+
+test "the counts still add up after random use" {
+  set_time_limit(300s)
+  tab = open_game(title: "Fish")
+  tab.run_random_steps(40)
+  tab.press("escape")
+  expect counts(tab).sum() == 12
 }

@@ -8,7 +8,7 @@ import ./rules/braid
 import ./rules/fence { Fence }
 import ./rules/line { Line, Station }
 import ./rules/piece { Piece }
-import ./rules/progress { Medal, Progress }
+import ./rules/progress { Medal }
 import ./rules/ride
 import ./rules/solver
 import ./scene/handles { Handle }
@@ -18,12 +18,12 @@ import ./scene/vector { Vector }
 const storage_key = "every-chocolate"
 
 // When there's no exception to follow, the trial piece is dropped at an awkward angle.
-const awkward_start: Angle = 140
+const awkward_start: Angle = 70
 
 // In the floor's units a second.
 const batch_speed = 310.0
 
-live saved = storage.slot(storage_key, Progress {})
+live saved = storage.slot(storage_key, progress.first_visit())
 
 pub var kind = @saved.value.last_kind
 
@@ -41,7 +41,8 @@ pub live built = @saved.value.lines.get(@kind.name) else Line {}
 pub live is_at_par = @built.fences().size == @par
 pub live strands = braid.strands(@piece, @built.fences())
 pub live stubborn = braid.stubborn(@strands)
-pub live trial_start = @followed else @stubborn?.middle() else awkward_start
+live exception = if @strands.size > 1 { @stubborn?.middle() } else { none }
+pub live trial_start = @followed else @exception else awkward_start
 pub live counted = @current_run?.batch
 pub live is_riding = (@counted?.to_come else 0) > 0
 pub live is_box_full = @counted?.filled_the_box() else false

@@ -1,9 +1,10 @@
-import test_tabs { css, role, wait }
+import test_tabs { css, open_tab, role, wait }
 import ./playing { add_fence, counts, fences, open_game, run_whole_batch }
 
 with test_tabs
 
 test "a full box earns silver, par earns gold, and gold is never taken away" {
+  set_time_limit(120s)
   tab = open_game()
   add_fence(tab, 1, 45)
   run_whole_batch(tab)
@@ -44,13 +45,13 @@ test "the chocolate, its fences and the stars outlast a reload" {
   expect tab.is_visible(role(:img, "Gold star"))
 }
 
-test "a saved fence that's impossible is ignored" {
+test "if a saved fence is impossible, the game starts afresh" {
   tab = open_game()
   add_fence(tab, 1, 45)
   text = tab.stored(:local, storage_key) else panic("the fence should be saved")
   tab.store(:local, storage_key, text.replace("45", "0"))
   tab.reload()
-  expect fences(tab) == []
+  expect fences(tab) == ["45° down"] and tab.is_visible("Add fence 1")
 }
 
 test "the game can be played when nothing can be saved" {
@@ -62,7 +63,10 @@ test "the game can be played when nothing can be saved" {
 }
 
 test "another tab calls off a batch only by changing its fences" {
-  (first, second) = (open_game(), open_game(title: "Fish"))
+  set_time_limit(120s)
+  (first, second) = (open_game(), open_tab("/"))
+  second.set_frame_rate(4)
+  playing.choose(second, "Fish")
   add_fence(first, 1, -45)
   first.click("Run a batch of 12")
   add_fence(second, 2, 30)

@@ -1,9 +1,11 @@
 // Steps that the page's tests share.
 import test_tabs { BrowserTab, css, open_tab, role }
 
+// Opens the page with no fences at all.
 pub fn open_game(title: Str = "Cordial") -> BrowserTab {
   tab = open_tab("/")
   tab.set_frame_rate(4)
+  tab.click("Remove fence 2")
   choose(tab, title)
   tab
 }

@@ -30,6 +30,11 @@ pub fn paint_belt(pen: Pen, travel: F64) {
   }
 }
 
+pub fn paint_instructions(pen: Pen) {
+  text = "Drag a fence to turn it. Press a + to add one."
+  ink.label(pen, text, at(floor.belt_end / 2.0, 36.0), "#2f5a4e", size: 18)
+}
+
 // Pieces come out from under this, so it's painted after them.
 pub fn paint_hopper(pen: Pen, built: Line) {
   mouth = floor.hopper(built)

@@ -1,5 +1,4 @@
 // The braid, in which starting angles merge at each fence.
-import browser
 import ../rules/angle { Angle }
 import ../rules/braid { Rope, Strand }
 import ../rules/line { Line }
@@ -18,6 +17,7 @@ const dyes: List<Text> = [
   "#f5c451", "#6cc3f0", "#b79cf5", "#a5d96a", "#f3e3c8", "#4fd1c5", "#f09a55",
 ]
 
+const degrees_per_thread = 6
 const slice_width = 3.0
 
 pub type Diagram {
@@ -73,19 +73,14 @@ fn Diagram.paint_axis(self, pen: Pen) {
 
 // Until the first fence gathers them, the starting angles are drawn as separate threads.
 fn Diagram.paint_threads(self, pen: Pen, end: F64) {
+  is_sorted = @crossings.size > 0 and @strands.size > 1
   for number, strand in @strands {
-    pen.global_alpha = if @crossings.is_empty() and not strand.is_packed { 0.4 } else { 1.0 }
-    for index in 0..strand.starts.size by 6 {
-      ink.stroke(
-        pen,
-        plait.thread(@crossings, number, strand.starts[index], end),
-        @colors[number],
-        1.6,
-      )
+    for index in 0..strand.starts.size by degrees_per_thread {
+      start = strand.starts[index]
+      color = if is_sorted { @colors[number] } else { "hsl({(start + 150) % 360} 55% 66%)" }
+      ink.stroke(pen, plait.thread(@crossings, number, start, end), color, 1.6)
     }
   }
-
-  pen.global_alpha = 1
 }
 
 // Each thin slice is painted from back to front, so that strands pass over and under each other.

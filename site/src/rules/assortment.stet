@@ -4,7 +4,7 @@ import ./mold { Mold }
 import ./shape { Coordinate, Corner, Point, Radius, Shape }
 
 pub table Kind | title: Str | blurb: Str {
-  cordial      | "Cordial"  | "Its cherry has sunk, so it always rolls onto its base. Which way must that base face?"
+  cordial      | "Cordial"  | "Its cherry has sunk, so it always rolls onto its base. Find the way to steer it so that it ends up upright."
   drop         | "Drop"     | "It has two flat sides. Find a slant that tips one over and spares the other."
   fish         | "Fish"     | "Most land on their backs or bellies, but a few insist on standing on their tails."
   wedge        | "Wedge"    | "Three honest sides. Strands that lie close together are the easiest to merge."

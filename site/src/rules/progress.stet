@@ -1,6 +1,7 @@
 // What's kept between visits.
 import json { Json }
 import ./assortment { Kind }
+import ./fence
 import ./line { Line }
 import ./mold { Mold }
 
@@ -17,6 +18,14 @@ pub data Progress {
 }
 
 Progress is Json
+
+// A newcomer finds one fence in place, set the wrong way, so that there's something to watch and
+// fix.
+pub fn first_visit() -> Progress {
+  var lines = Map<Text, Line>()
+  lines[Kind.cordial.name] = Line { stations: [none, fence.usual, none, none, none] }
+  Progress { lines }
+}
 
 pub fn Progress.medal(self, kind: Kind) -> Medal? { @medals.get(kind.name) }
 

@@ -28,7 +28,7 @@ pub view Braid() {
 pub view Exception() {
   <p class="exception" role="status">
     if game.built.fences().is_empty() {
-      <strong>"Press a + on the belt to add a fence, and drag it to turn it."</strong>
+      <strong>"With no fences, pieces arrive just as they fell."</strong>
       " Each thread below is a way that a piece can be dropped."
     } else if game.stubborn is some(strand) {
       if braid.ropes(game.strands, strand.passages.size - 1).size == 1 {

@@ -41,6 +41,11 @@ view Verdict(counted: Batch) {
       " It can be done with {words.fence_count(par)}."
     }
   } else {
-    "{counted.rejected} of {dozen} didn't fit. Follow the red strand to see why."
+    "{counted.rejected} of {dozen} didn't fit. "
+    if game.built.fences().is_empty() {
+      "Try adding a fence."
+    } else {
+      "Follow the red strand to see why."
+    }
   }
 }
