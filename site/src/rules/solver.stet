@@ -59,15 +59,36 @@ pub fn par(piece: Piece) -> Int? { (try finish(piece, [], station_count)).size }
 // What to put at a station. A fence of none means that the one there should go.
 pub data Hint { station: Station, fence: Fence? }
 
-// One step toward a solution, which keeps as much of the line's beginning as it can. It's none if
-// the line works already, or if no line would.
+// One step toward a solution. Unless one fence is all that's wrong, it keeps as much of the line's
+// beginning as it can. It's none if the line works already, or if no line would.
 pub fn hint(piece: Piece, built: Line) -> Hint? {
   if finish(piece, built.fences(), 0) is not none { return none }
+  if quick_fix(piece, built) is some(found) { return found }
   for station in reverse 0..station_count {
     // Fences are added next to the others, and not after a gap.
     if station > 0 and built.stations[station - 1..].all(held => held is none) { continue }
     rest = finish(piece, built.fences_before(station), station_count - station) else continue
     return Hint { station, fence: rest.first() }
+  }
+
+  none
+}
+
+// A fence that only needs removing or turning for the whole line to work.
+fn quick_fix(piece: Piece, built: Line) -> Hint? {
+  pocket = ride.pocket(piece)
+  var choices: List<Fence?> = [none]
+  for setting in fence.settings { choices.push(setting) }
+  for station in reverse 0..station_count {
+    if built.stations[station] is none { continue }
+    var changed = copy built
+    for choice in choices {
+      changed.stations[station] = choice
+      fences = changed.fences()
+      if every_angle.all(start => ride.arrival(piece, fences, start) == pocket) {
+        return Hint { station, fence: choice }
+      }
+    }
   }
 
   none

@@ -20,6 +20,11 @@ test "a hint adds the next fence, changes a wrong one or removes one too many" {
   expect hint(drop, overdone) == Hint { station: 4, fence: none }
 }
 
+test "a hint turns a fence when that saves adding another" {
+  backward = Line { stations: [none, down(45), none, none, none] }
+  expect hint(Piece(Kind.cordial.shape()), backward) == Hint { station: 1, fence: up(20) }
+}
+
 test "from any line, five hints pack every angle" (kind: Kind, first: Line) {
   piece = Piece(kind.shape())
   var built = first
