@@ -38,7 +38,7 @@ pub fn merging(strands: [Strand]) -> Text {
     text += ", then {braid.ropes(strands, number).size}"
   }
 
-  text
+  "{text}. {braid.packed_angles(strands)} of 360 packed."
 }
 
 pub fn setting(of: Fence) -> Text { "{of.slant}° {of.steer.name}" }

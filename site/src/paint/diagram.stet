@@ -118,9 +118,9 @@ fn Diagram.paint_knot(self, pen: Pen, position: Vector, rope: Rope) {
 
 data End { heading: Angle, text: Text, color: Text }
 
-fn Diagram.ends(self) -> List<End> {
-  pocket = ride.pocket(@piece)
-  ropes: List<Rope> = @crossings.last()?.ropes else []
+fn ends_of(piece: Piece, crossings: [Crossing]) -> List<End> {
+  pocket = ride.pocket(piece)
+  ropes: List<Rope> = crossings.last()?.ropes else []
   var found = ropes.map(rope => {
     heading = rope.passage.heading
     (fate, color) = if heading == pocket { ("packed", ink.mint) } else { ("rejected", "#ffa9b9") }
@@ -135,7 +135,7 @@ fn Diagram.ends(self) -> List<End> {
 }
 
 fn Diagram.paint_ends(self, pen: Pen) {
-  ends = @ends()
+  ends = ends_of(@piece, @crossings)
   for number, y in plait.spread(ends.map(end => plait.row_of(end.heading))) {
     End { heading, text, color } = ends[number]
     @paint_token(pen, at(floor.belt_end + 14.0, y), heading, color)

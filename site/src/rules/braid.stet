@@ -56,6 +56,9 @@ pub fn packed_angles(all: [Strand]) -> Int {
 pub fn stubborn(all: [Strand]) -> Strand? {
   claim (result is none) == all.all(strand => strand.is_packed)
   claim if result is some(strand) { all.has(strand) and not strand.is_packed }
+  claim if result is some(strand) {
+    every other in all { other.is_packed or strand.starts.size <= other.starts.size }
+  }
 
   all.filter(strand => not strand.is_packed).min_by(strand => strand.starts.size)
 }

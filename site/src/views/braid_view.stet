@@ -6,10 +6,10 @@ import ../paint/chocolate { Sprite }
 import ../paint/diagram { Diagram }
 import ../paint/ink
 import ../rules/angle
+import ../rules/braid
 import ../scene/floor
 import ../scene/plait
 import ../words
-import ../rules/braid
 
 pub view Braid() {
   task repaint {

@@ -1,4 +1,4 @@
-import test_tabs { css }
+import test_tabs { css, wait }
 import ../playing { add_fence, color, open_game }
 
 with test_tabs
@@ -24,9 +24,10 @@ test "the thinnest rejected strand is named, and is the only red one" {
 
 test "strands merge fence by fence, until there's no exception" {
   tab = open_game(title: "Wedge")
-  expect tab.name_of(css("#braid")) == "The braid: 360 starting angles"
+  expect tab.name_of(css("#braid")) == "The braid: 360 starting angles. 1 of 360 packed."
   for number, slant in [-20, -65, -40] { add_fence(tab, number + 1, slant) }
-  expect tab.name_of(css("#braid")) == "The braid: 360 starting angles, then 3, then 2, then 1"
+  expect tab.name_of(css("#braid"))
+    == "The braid: 360 starting angles, then 3, then 2, then 1. 360 of 360 packed."
   expect tab.has_text(css(".exception"), "No exceptions.")
   expect color(tab, "#braid", 800.0, 254.0) == "#000000"
 }
@@ -46,4 +47,20 @@ test "one rope that faces the wrong way isn't called an exception" {
   for number, slant in [20, 45, 60] { add_fence(tab, number + 1, slant) }
   expect tab.texts(css(".exception"))
     == ["All alike, but not facing forward. Every piece arrives 136° off."]
+}
+
+test "the belt shows the trial piece at its angle, and holds it still for reduced motion" {
+  set_time_limit(120s)
+  tab = open_game(title: "Wedge")
+  tab.set_reduced_motion(true)
+  tab.reload()
+  tab.set_frame_rate(4)
+
+  // The balance point waits at 119, 224, and the dark tip is 20 ahead of it and 7 to its right.
+  for (degrees, x, y) in [("0", 139.0, 231.0), ("90", 112.0, 244.0)] {
+    expect color(tab, ".belt", x, y) > "#70"
+    tab.type("Trial piece's angle", degrees)
+    wait(1s)
+    expect color(tab, ".belt", 119.0, 224.0) == "#eebf5c" and color(tab, ".belt", x, y) < "#70"
+  }
 }
