@@ -5,7 +5,11 @@ pub type Angle = Int where 0 <= it < 360
 
 pub const every_angle: List<Angle> = List.filled_by(360, degrees => wrap(degrees))
 
-pub fn wrap(degrees: Int) -> Angle { degrees.floor_mod(360) }
+pub fn wrap(degrees: Int) -> Angle {
+  claim (degrees - result) % 360 == 0
+
+  degrees.floor_mod(360)
+}
 
 // The same turn by the shorter way around, from -180 to 179.
 pub fn signed(degrees: Int) -> Int { wrap(degrees + 180) - 180 }

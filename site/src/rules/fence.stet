@@ -63,6 +63,11 @@ pub data Passage { side: Side, heading: Angle }
 pub fn Fence.pass(self, piece: Piece, heading: Angle) -> Passage {
   claim piece.rests_on(result.side)
 
+  // It rolls onto that side from whichever part of it met the blade. A blade that steers down is
+  // above the piece and ahead of it, and one that steers up is below and ahead.
+  spec toward_blade = if @steer == :down { 270 + @slant } else { 90 - @slant }
+  claim piece.comes_to_rest(wrap(toward_blade - heading), result.side)
+
   // The side that settled is left lying along the belt, facing the fence.
   claim wrap(result.side + result.heading) == if @steer == :down { 270 } else { 90 }
 

@@ -22,6 +22,8 @@ pub fn Piece.new(shape: Shape) -> Piece {
 // Whether the balance point is closer to a fence in direction `a` than to one in direction `b`. A
 // tie goes to the smaller angle, so that one flat side never counts as two.
 fn Piece.is_closer(self, a: Angle, b: Angle) -> Bool {
+  claim if result { @shape.reach(a) <= @shape.reach(b) } else { @shape.reach(a) >= @shape.reach(b) }
+
   @reaches[a] < @reaches[b] or (@reaches[a] == @reaches[b] and a < b)
 }
 
@@ -34,6 +36,9 @@ pub fn Piece.sides(self) -> List<Side> { angle.every_angle.filter(side => @rests
 
 // Which way the point of contact moves as the piece starts to roll, where 1 is clockwise.
 pub fn Piece.tipping(self, facing: Angle) -> Int {
+  claim result == 1 or result == -1
+  claim @shape.reach(wrap(facing + result)) <= @shape.reach(wrap(facing - result))
+
   if @is_closer(wrap(facing + 1), wrap(facing - 1)) { 1 } else { -1 }
 }
 
@@ -45,6 +50,7 @@ pub fn Piece.settle(self, facing: Angle) -> Side {
 
   // It gets there by rolling one way, and never climbs over a corner or skips a side.
   claim @rolls_down(facing, result, 1) or @rolls_down(facing, result, -1)
+  claim @comes_to_rest(facing, result)
 
   // No piece is left teetering: a nudge either way wouldn't bring its balance point closer.
   claim @shape.reach(result) <= @shape.reach(wrap(result - 1))
@@ -59,6 +65,17 @@ pub fn Piece.settle(self, facing: Angle) -> Side {
   }
 
   at
+}
+
+// Whether the piece rolls downhill from `facing`, the way that it tips, and stops on this side.
+pub spec fn Piece.comes_to_rest(self, facing: Angle, side: Side) -> Bool {
+  @rests_on(side) and @rolls_down(facing, side, @tipping(facing))
+}
+
+// The outline, the balance point and the incoming angle leave a piece no choice of side.
+pub proof fn only_one_side(a: Piece, b: Piece, facing: Angle, side_a: Side, side_b: Side) {
+  require a.shape == b.shape
+  claim if a.comes_to_rest(facing, side_a) and b.comes_to_rest(facing, side_b) { side_a == side_b }
 }
 
 // Whether every degree of the roll from `from` to `to` brings the balance point closer.
