@@ -1,5 +1,7 @@
-// Shapes and fences that are simple enough to work out by hand.
+// Shapes and fences that the tests share.
+import random
 import ./fence { Fence, Slant }
+import ./mold { Mold, furthest_shift, longest, shortest }
 import ./piece { Piece }
 import ./shape { Coordinate, Corner, Point, Shape }
 
@@ -14,3 +16,12 @@ pub fn sharp(x: Coordinate, y: Coordinate) -> Corner { Corner { x, y, radius: 0 
 pub fn down(slant: Slant) -> Fence { Fence { steer: :down, slant } }
 
 pub fn up(slant: Slant) -> Fence { Fence { steer: :up, slant } }
+
+// A generated Mold leans toward the ends of its sliders. These are spread evenly along them.
+pub fn random_mold(seed: u32) -> Mold {
+  var rng = random.new(seed), made = Mold {}
+  for edit length in made.lengths { length = shortest + rng.below(longest - shortest + 1) }
+  made.across = rng.below(2 * furthest_shift + 1) - furthest_shift
+  made.down = rng.below(2 * furthest_shift + 1) - furthest_shift
+  made
+}
