@@ -32,7 +32,14 @@ pub fn Piece.rests_on(self, side: Side) -> Bool {
 }
 
 // The sides that can stay against a fence, in clockwise order.
-pub fn Piece.sides(self) -> List<Side> { angle.every_angle.filter(side => @rests_on(side)) }
+pub fn Piece.sides(self) -> List<Side> {
+  claim every side in 0..360 { result.has(side) == @rests_on(side) }
+  claim result.size > 0
+
+  proof angle.no_angle_is_missing()
+  prove @rests_on(@settle(0))
+  angle.every_angle.filter(side => @rests_on(side))
+}
 
 // Which way the point of contact moves as the piece starts to roll, where 1 is clockwise.
 pub fn Piece.tipping(self, facing: Angle) -> Int {

@@ -19,17 +19,49 @@ pub fn passages(piece: Piece, fences: [Fence], start: Angle) -> List<Passage> {
 
 // The heading with which a piece reaches the end of the belt.
 pub fn arrival(piece: Piece, fences: [Fence], start: Angle) -> Angle {
+  claim result
+    == if fences.is_empty() {
+      start
+    } else {
+      passages(piece, fences, start)[fences.size - 1].heading
+    }
+
   passages(piece, fences, start).last()?.heading else start
 }
 
 // The heading that the box's pockets are cut for. Of those that a fence can leave a piece with, it
 // is the nearest to facing forward.
 pub fn pocket(piece: Piece) -> Angle {
+  claim never panics
+  claim can_leave_with(piece, result)
+  claim every other in 0..360 {
+    if can_leave_with(piece, other) { min(result, 360 - result) <= min(other, 360 - other) }
+  }
+
   headings = piece.sides().flat_map(side => Steer.all.map(steer => steer.release(side)))
+  prove every side in piece.sides() {
+    headings.has(Steer.down.release(side)) and headings.has(Steer.up.release(side))
+  }
+
+  prove every other in 0..360 {
+    if can_leave_with(piece, other) { headings.has(other) }
+  } by {
+    prove Steer.up.release(angle.wrap(90 - other)) == other
+    prove Steer.down.release(angle.wrap(270 - other)) == other
+  }
+
   headings.min_by(heading => angle.signed(heading).abs()) else panic("every piece has a side")
 }
 
+// Whether a piece with this heading has a side that lies along the belt.
+spec fn can_leave_with(piece: Piece, heading: Angle) -> Bool {
+  piece.rests_on(angle.wrap(90 - heading)) or piece.rests_on(angle.wrap(270 - heading))
+}
+
 pub fn is_packed(piece: Piece, fences: [Fence], start: Angle) -> Bool {
+  claim never panics
+  claim terminates
+
   arrival(piece, fences, start) == pocket(piece)
 }
 

@@ -1,4 +1,5 @@
-import ./samples { bar, down, sharp, up }
+import ./mold { Mold }
+import ./samples { bar, down, random_mold, sharp, up }
 import ./shape { Corner, Point, Shape }
 
 expect fence.settings.size == 26
@@ -27,4 +28,19 @@ test "a piece with no level side gets a pocket that's turned a little" {
 
   // Its base runs 5.7 degrees clockwise of level.
   expect pocket(Piece(Shape { corners, balance: Point { x: 0, y: 10 } })) == 354
+}
+
+test "a homemade piece's pocket is the nearest to forward that any fence leaves it" (
+  own_mold: Mold,
+  seed: u32,
+) {
+  for made in [own_mold, random_mold(seed)] {
+    piece = Piece(made.shape())
+    given = angle.every_angle.flat_map(
+      start => [down(45), up(45)].map(only => only.pass(piece, start).heading)
+    )
+    wanted = pocket(piece)
+    expect given.has(wanted)
+    expect given.map(heading => min(heading, 360 - heading)).min() == min(wanted, 360 - wanted)
+  }
 }
