@@ -16,6 +16,12 @@ pub fn strands(piece: Piece, fences: [Fence]) -> List<Strand> {
 
   claim result.sum(strand => strand.starts.size) == 360
   claim every strand in result { strand.is_true(piece, fences) }
+  claim every strand in result { strand.passages.size == fences.size }
+
+  // Angles with the same ride share a strand, so none is thinner than it should be.
+  claim every later in 0..result.size {
+    every earlier in 0..later { not result[earlier].rides_like(result[later]) }
+  }
 
   pocket = ride.pocket(piece)
   var found = List<Strand>()
@@ -37,6 +43,25 @@ spec fn Strand.is_true(self, piece: Piece, fences: [Fence]) -> Bool {
   every start in @starts {
     @passages == ride.passages(piece, fences, start)
       and @is_packed == ride.is_packed(piece, fences, start)
+  }
+}
+
+spec fn Strand.rides_like(self, other: Strand) -> Bool {
+  @passages == other.passages and @is_packed == other.is_packed
+}
+
+// A strand has all the angles that the first fence puts on its side, and no others.
+pub proof fn one_strand_for_each_side(piece: Piece, fences: [Fence], start: Angle) {
+  require fences.size > 0
+  claim every strand in strands(piece, fences) {
+    strand.starts.has(start) == (fences[0].pass(piece, start).side == strand.passages[0].side)
+  }
+
+  prove every strand in strands(piece, fences) {
+    if fences[0].pass(piece, start).side == strand.passages[0].side { strand.starts.has(start) }
+  } by {
+    ride.alike_afterward(piece, fences, start, strand.starts[0], 0)
+    prove strand.passages == ride.passages(piece, fences, start)
   }
 }
 

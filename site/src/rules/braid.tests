@@ -1,5 +1,6 @@
 import ./assortment { Kind }
-import ./samples { bar, down, up }
+import ./line { Line }
+import ./samples { bar, down, random_mold, up }
 
 test "the first fence sorts a bar's angles into a strand for each side" {
   all = strands(bar(), [down(45)])
@@ -26,4 +27,19 @@ test "with no fences, all but one angle is rejected" {
 test "a line that works has no exception" {
   all = strands(Piece(Kind.drop.shape()), [down(20), up(70)])
   expect packed_angles(all) == 360 and stubborn(all) is none
+}
+
+test "each strand is one arc about its middle, and the packed angles are counted" (
+  seed: u32,
+  built: Line,
+) {
+  (piece, fences) = (Piece(random_mold(seed).shape()), built.fences())
+  (all, pocket) = (strands(piece, fences), ride.pocket(piece))
+  expect packed_angles(all)
+    == angle.every_angle.count(start => ride.arrival(piece, fences, start) == pocket)
+  for strand in all {
+    beginning = strand.middle() - strand.starts.size / 2
+    arc = List.filled_by(strand.starts.size, step => angle.wrap(beginning + step))
+    expect arc.sorted() == strand.starts
+  }
 }
