@@ -9,6 +9,9 @@ pub data Strand { starts: List<Angle>, passages: List<Passage>, is_packed: Bool 
   where starts.size > 0
 
 pub fn strands(piece: Piece, fences: [Fence]) -> List<Strand> {
+  claim never panics
+  claim terminates
+
   // No angle is left out or counted twice.
   claim every start in 0..360 {
     any strand in result { strand.starts.has(start) }
@@ -93,8 +96,30 @@ pub data Rope { passage: Passage, strands: List<Int>, angle_count: Int }
 
 // The ropes that leave a fence, where the first fence is number 0.
 pub fn ropes(all: [Strand], fence_number: Int) -> List<Rope> {
+  require every strand in all { 0 <= fence_number < strand.passages.size }
+
+  // Each strand is in exactly one rope, since no two ropes have the same side.
+  claim every number in 0..all.size {
+    any rope in result { rope.strands.has(number) }
+  }
+
+  claim every later in 0..result.size {
+    every earlier in 0..later { result[earlier].passage.side != result[later].passage.side }
+  }
+
+  claim every rope in result { rope.gathers(all, all.size, fence_number) }
+  claim result.sum(rope => rope.angle_count) == all.sum(strand => strand.starts.size)
+
   var found = Map<Angle, Rope>()
   for number, strand in all {
+    invariant every side, made in found {
+      made.passage.side == side and made.gathers(all, number, fence_number)
+    }
+
+    invariant every done in 0..number { found.has(all[done].passages[fence_number].side) }
+    invariant found.values().sum(made => made.angle_count)
+      == all[..number].sum(done => done.starts.size)
+
     passage = strand.passages[fence_number]
     edit rope = found.get_or_insert(passage.side, Rope { passage, strands: [], angle_count: 0 })
     rope.strands.push(number)
@@ -102,4 +127,73 @@ pub fn ropes(all: [Strand], fence_number: Int) -> List<Rope> {
   }
 
   found.values()
+}
+
+// Whether the rope has just those of the first `count` strands that leave on its side, once each,
+// and adds up their angles.
+spec fn Rope.gathers(self, all: [Strand], count: Int, fence_number: Int) -> Bool {
+  @strands.size > 0
+    and (every number in @strands {
+      0 <= number < count and passage_of(all, number, fence_number)?.side == @passage.side
+    })
+    and (every number in 0..count {
+      if passage_of(all, number, fence_number)?.side == @passage.side { @strands.has(number) }
+    })
+    and (every at in 1..@strands.size { @strands[at - 1] < @strands[at] })
+    and passage_of(all, @strands[0], fence_number) == @passage
+    and @angle_count == @strands.sum(number => all.get(number)?.starts.size else 0)
+}
+
+spec fn passage_of(all: [Strand], number: Int, fence_number: Int) -> Passage? {
+  (try all.get(number)).passages.get(fence_number)
+}
+
+// At every fence the ropes' counts make 360, and each starting angle leaves as its rope shows.
+pub proof fn ropes_are_true(piece: Piece, fences: [Fence], at: Int) {
+  require 0 <= at < fences.size
+
+  spec all = strands(piece, fences)
+  claim ropes(all, at).sum(rope => rope.angle_count) == 360
+  claim every rope in ropes(all, at) {
+    every number in rope.strands {
+      every start in all[number].starts { ride.passages(piece, fences, start)[at] == rope.passage }
+    }
+  }
+
+  prove every rope in ropes(all, at) {
+    every number in rope.strands { passage_of(all, number, at) == rope.passage }
+  } by {
+    strands_stay_alike(piece, fences, number, rope.strands[0], at, at)
+  }
+}
+
+// Strands that share a rope at one fence share one at every later fence.
+pub proof fn merged_strands_never_part(
+  piece: Piece,
+  fences: [Fence],
+  a: Int,
+  b: Int,
+  at: Int,
+  later: Int,
+) {
+  require 0 <= at <= later < fences.size
+
+  spec all = strands(piece, fences)
+  spec have_merged = any rope in ropes(all, at) { rope.strands.has(a) and rope.strands.has(b) }
+  claim if have_merged {
+    every rope in ropes(all, later) { rope.strands.has(a) == rope.strands.has(b) }
+  }
+
+  if have_merged { strands_stay_alike(piece, fences, a, b, at, later) }
+}
+
+proof fn strands_stay_alike(piece: Piece, fences: [Fence], a: Int, b: Int, at: Int, later: Int) {
+  spec all = strands(piece, fences)
+
+  require 0 <= at <= later < fences.size and 0 <= a < all.size and 0 <= b < all.size
+  require passage_of(all, a, at)?.side == passage_of(all, b, at)?.side
+
+  claim passage_of(all, a, later) == passage_of(all, b, later)
+
+  ride.alike_afterward(piece, fences, all[a].starts[0], all[b].starts[0], at)
 }
