@@ -25,6 +25,12 @@ pub type Batch {
 pub fn Batch.new(piece: Piece, fences: [Fence], drops: [Angle]) -> Batch {
   require drops.size > 0
   claim result.riders.size == drops.size and result.to_come == drops.size
+  claim every number in 0..drops.size - 1 { result.riders[number].start == drops[number] }
+  claim match braid.stubborn(braid.strands(piece, fences)) {
+    some(exception) => exception.starts.has(result.riders[drops.size - 1].start)
+    none => result.riders[drops.size - 1].start == drops[drops.size - 1]
+  }
+
   claim every rider in result.riders {
     rider.is_packed == ride.is_packed(piece, fences, rider.start)
   }
@@ -67,5 +73,14 @@ pub fn Batch.filled_the_box(self) -> Bool {
 // How many riders go to the same place ahead of this one, which gives it a pocket or a spot in the
 // bin of its own.
 pub fn Batch.place_of(self, number: Int) -> Int {
+  require 0 <= number < @riders.size
+
   @riders[..number].count(rider => rider.is_packed == @riders[number].is_packed)
+}
+
+// No two pieces land in one pocket, or on one spot in the bin.
+pub proof fn places_differ(batch: Batch, earlier: Int, later: Int) {
+  require 0 <= earlier < later < batch.riders.size
+  require batch.riders[earlier].is_packed == batch.riders[later].is_packed
+  claim 0 <= batch.place_of(earlier) < batch.place_of(later) < batch.riders.size
 }
