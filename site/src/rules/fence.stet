@@ -39,6 +39,10 @@ fn list_settings() -> List<Fence> {
   found
 }
 
+pub proof fn no_setting_is_missing() {
+  claim every setting: Fence { settings.has(setting) }
+}
+
 pub fn Fence.flipped(self) -> Fence {
   Fence { ..self, steer: if @steer == :down { :up } else { :down } }
 }
@@ -61,6 +65,8 @@ pub fn Fence.facing(self, heading: Angle) -> Angle {
 pub data Passage { side: Side, heading: Angle }
 
 pub fn Fence.pass(self, piece: Piece, heading: Angle) -> Passage {
+  claim never panics
+  claim terminates
   claim piece.rests_on(result.side)
 
   // It rolls onto that side from whichever part of it met the blade. A blade that steers down is

@@ -26,7 +26,15 @@ pub fn arrival(piece: Piece, fences: [Fence], start: Angle) -> Angle {
       passages(piece, fences, start)[fences.size - 1].heading
     }
 
-  passages(piece, fences, start).last()?.heading else start
+  claim result == heading_after(piece, fences, start)
+
+  passed = passages(piece, fences, start)
+  prove every at in 0..fences.size {
+    heading_after(piece, fences[at + 1..], passed[at].heading)
+      == heading_after(piece, fences, start)
+  }
+
+  passed.last()?.heading else start
 }
 
 // The heading that the box's pockets are cut for. Of those that a fence can leave a piece with, it
@@ -63,6 +71,31 @@ pub fn is_packed(piece: Piece, fences: [Fence], start: Angle) -> Bool {
   claim terminates
 
   arrival(piece, fences, start) == pocket(piece)
+}
+
+// A piece's arrival, in a form that a claim can ask of fences that nobody has built.
+pub spec fn heading_after(piece: Piece, fences: [Fence], heading: Angle) -> Angle {
+  next = fences.first() else return heading
+  heading_after(piece, fences[1..], next.pass(piece, heading).heading)
+}
+
+pub proof fn one_after_another(piece: Piece, first: [Fence], second: [Fence], heading: Angle) {
+  claim heading_after(piece, first + second, heading)
+    == heading_after(piece, second, heading_after(piece, first, heading))
+
+  if first.size > 0 {
+    prove (first + second)[1..] == first[1..] + second
+    one_after_another(piece, first[1..], second, first[0].pass(piece, heading).heading)
+  }
+}
+
+// Whether these fences pack the piece however it's dropped.
+pub spec fn packs_all(piece: Piece, fences: [Fence]) -> Bool {
+  every start in 0..360 { heading_after(piece, fences, start) == pocket(piece) }
+}
+
+pub proof fn packs_all_is_true(piece: Piece, fences: [Fence]) {
+  claim packs_all(piece, fences) == every start in 0..360 { is_packed(piece, fences, start) }
 }
 
 // Pieces that leave a fence on the same side behave alike afterward, however they were dropped.
