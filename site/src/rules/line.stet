@@ -10,7 +10,11 @@ pub data Line { stations: [Fence?; station_count] = [none; station_count] }
 Line is Json
 
 // The fences in the order that a piece meets them.
-pub fn Line.fences(self) -> List<Fence> { @fences_before(station_count) }
+pub fn Line.fences(self) -> List<Fence> {
+  claim result.size <= station_count
+
+  @fences_before(station_count)
+}
 
 pub fn Line.fences_before(self, station: Int) -> List<Fence> {
   @stations[..station].filter_map(held => held)

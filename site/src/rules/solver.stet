@@ -149,6 +149,10 @@ pub data Hint { station: Station, fence: Fence? }
 // One step toward a solution. Unless one fence is all that's wrong, it keeps as much of the line's
 // beginning as it can. It's none if the line works already, or if no line would.
 pub fn hint(piece: Piece, built: Line) -> Hint? {
+  claim if result is none { ride.packs_all(piece, built.fences()) or par(piece) is none }
+  claim if ride.packs_all(piece, built.fences()) { result is none }
+
+  proof needs_no_more(piece, built.fences(), [])
   if finish(piece, built.fences(), 0) is not none { return none }
   if quick_fix(piece, built) is some(found) { return found }
   for station in reverse 0..station_count {

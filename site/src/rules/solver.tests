@@ -1,5 +1,6 @@
 import ./assortment { Kind }
-import ./samples { bar, down, up }
+import ./mold { Mold }
+import ./samples { bar, down, random_mold, up }
 
 test "no fences can tell a symmetrical bar's ends apart" {
   expect par(bar()) is none
@@ -25,9 +26,7 @@ test "a hint turns a fence when that saves adding another" {
   expect hint(Piece(Kind.cordial.shape()), backward) == Hint { station: 1, fence: up(20) }
 }
 
-test "from any line, five hints pack every angle" (kind: Kind, first: Line) {
-  piece = Piece(kind.shape())
-  var built = first
+fn expect_hints_to_finish(piece: Piece, take built: Line) -> Line {
   for _ in 0..station_count {
     next = hint(piece, built) else break
     expect built.stations[next.station] != next.fence
@@ -37,4 +36,26 @@ test "from any line, five hints pack every angle" (kind: Kind, first: Line) {
   (fences, pocket) = (built.fences(), ride.pocket(piece))
   expect every_angle.all(start => ride.arrival(piece, fences, start) == pocket)
   expect hint(piece, built) is none
+  built
+}
+
+test "from any line, five hints pack every angle" (kind: Kind, first: Line) {
+  _ = expect_hints_to_finish(Piece(kind.shape()), first)
+}
+
+test "five hints pack any mold that has a par, and from a bare belt they make par" (
+  own_mold: Mold,
+  seed: u32,
+  first: Line,
+) {
+  set_time_limit(120s)
+  for made in [own_mold, random_mold(seed)] {
+    piece = Piece(made.shape())
+    if par(piece) is some(fewest) {
+      _ = expect_hints_to_finish(piece, first)
+      expect expect_hints_to_finish(piece, Line {}).fences().size == fewest
+    } else {
+      expect hint(piece, first) is none
+    }
+  }
 }

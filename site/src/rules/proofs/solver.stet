@@ -139,3 +139,7 @@ proof fn nothing_is_lost(
     }
   }
 }
+
+proof fn needs_no_more(piece: Piece, placed: [Fence], added: List<Fence>) {
+  claim if ride.packs_all(piece, placed + added) { not falls_short(piece, placed, added.size) }
+}
