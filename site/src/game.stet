@@ -37,7 +37,7 @@ pub live own_mold = @saved.value.own_mold
 pub live piece = Piece(@kind.shape(own_mold: @own_mold))
 pub live pocket = ride.pocket(@piece)
 pub live par = solver.par(@piece)
-pub live built = @saved.value.lines.get(@kind.name) else Line {}
+pub live built = @saved.value.line(@kind)
 pub live is_at_par = @built.fences().size == @par
 pub live strands = braid.strands(@piece, @built.fences())
 pub live stubborn = braid.stubborn(@strands)
@@ -46,6 +46,11 @@ pub live trial_start = @followed else @exception else awkward_start
 pub live counted = @current_run?.batch
 pub live is_riding = (@counted?.to_come else 0) > 0
 pub live is_box_full = @counted?.filled_the_box() else false
+
+// The counts and the verdict are always for the chocolate and the fences on the belt.
+tested claim if @counted is some(counted) {
+  counted.piece == @piece and counted.fences == @built.fences()
+}
 
 pub fn medal(of: Kind) -> Medal? { @saved.value.medal(of) }
 
@@ -92,9 +97,10 @@ pub fn skip_to_end() {
 }
 
 fn award_medal() {
-  if not @is_box_full { return }
-  (packed_kind, earned) = (@kind, if @is_at_par { Medal.gold } else { Medal.silver })
-  @saved.change(it => it.award(packed_kind, earned))
+  if @counted is some(counted) and counted.filled_the_box() {
+    packed_kind = @kind
+    @saved.change(it => it.award(packed_kind, counted))
+  }
 }
 
 // This also hears of changes that are made in another tab.

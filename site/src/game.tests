@@ -59,7 +59,7 @@ test "the game can be played when nothing can be saved" {
   tab.set_storage_full(true)
   add_fence(tab, 1, -45)
   run_whole_batch(tab)
-  expect counts(tab) == [12, 0, 0]
+  expect counts(tab) == [12, 0, 0] and tab.name_of(css(".medal")) == "Gold star"
 }
 
 test "another tab calls off a batch only by changing its fences" {
@@ -76,4 +76,22 @@ test "another tab calls off a batch only by changing its fences" {
   expect fences(first) == ["45° down"] and not first.is_visible("Skip to the end")
   playing.choose(first, "Fish")
   expect fences(first) == ["30° down"]
+}
+
+test "a full box gives no star to a shape that another tab has just molded" {
+  set_time_limit(120s)
+  tab = open_game(title: "Your own")
+  while not tab.is_disabled("Hint") {
+    tab.click("Hint")
+    tab.click("Do it")
+  }
+
+  tab.click("Run a batch of 12")
+  text = tab.stored(:local, storage_key) else panic("the fences should be saved")
+  tab.store(:local, storage_key, text.replace(`"across":8`, `"across":-8`), is_heard: false)
+  tab.click("Skip to the end")
+  tab.reload()
+  expect tab.count(css(".medal")) == 0
+  tab.click("Reshape it")
+  expect tab.value("Balance across") == "-8"
 }

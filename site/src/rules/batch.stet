@@ -11,6 +11,8 @@ pub data Rider { start: Angle, is_packed: Bool }
 
 // The riders arrive in order, so those still to come are the last ones.
 pub type Batch {
+  pub readonly piece: Piece,
+  pub readonly fences: List<Fence>,
   pub readonly riders: List<Rider>,
   pub readonly packed: Int,
   pub readonly rejected: Int,
@@ -19,11 +21,13 @@ pub type Batch {
   claim @packed + @rejected + @to_come == @riders.size
   claim 0 <= @to_come <= @riders.size
   claim @packed == @riders[..@riders.size - @to_come].count(rider => rider.is_packed)
+  claim if @riders.all(rider => rider.is_packed) { ride.packs_all(@piece, @fences) }
 
 // Drops a piece at each of these angles. If there's a stubborn exception it goes last, in place of
 // the last angle, so that luck can't fill the box.
 pub fn Batch.new(piece: Piece, fences: [Fence], drops: [Angle]) -> Batch {
   require drops.size > 0
+  claim result.piece == piece and result.fences == fences
   claim result.riders.size == drops.size and result.to_come == drops.size
   claim every number in 0..drops.size - 1 { result.riders[number].start == drops[number] }
   claim match braid.stubborn(braid.strands(piece, fences)) {
@@ -45,7 +49,8 @@ pub fn Batch.new(piece: Piece, fences: [Fence], drops: [Angle]) -> Batch {
   }
 
   riders = starts.map(start => Rider { start, is_packed: ride.is_packed(piece, fences, start) })
-  Batch { riders, packed: 0, rejected: 0, to_come: drops.size }
+  proof ride.packs_all_is_true(piece, fences)
+  Batch { piece, fences, riders, packed: 0, rejected: 0, to_come: drops.size }
 }
 
 // Counts the next piece, if one is still to come.

@@ -1,0 +1,50 @@
+import ./piece { Piece }
+import ./samples { down, up }
+
+fn dropped(saved: Progress, kind: Kind) -> Batch {
+  Batch(Piece(kind.shape(own_mold: saved.own_mold)), saved.line(kind).fences(), [0, 100])
+}
+
+fn finished(saved: Progress, kind: Kind) -> Batch {
+  var counted = dropped(saved, kind)
+  while not counted.is_over() { counted.receive() }
+  counted
+}
+
+fn at_par(kind: Kind) -> Progress {
+  var built = Line {}, saved = Progress {}
+  best =
+    solver.finish(Piece(kind.shape()), [], line.station_count) else panic("each kind has a par")
+  for station, placed in best { built.stations[station] = placed }
+  saved.lines[kind.name] = built
+  saved
+}
+
+test "a full box at par earns gold for that chocolate alone, once its last piece is in" {
+  kind = Kind.all[each(0..Kind.all.size)]
+  var saved = at_par(kind)
+  saved.award(kind, dropped(saved, kind))
+  expect saved.medals.size == 0
+  saved.award(kind, finished(saved, kind))
+  expect saved.medal(kind) == :gold and saved.medals.size == 1
+}
+
+test "one chocolate's full box earns nothing for another with the same fences" {
+  var saved = at_par(:cordial)
+  saved.lines[Kind.drop.name] = saved.line(:cordial)
+  saved.award(:drop, finished(saved, :cordial))
+  expect saved.medals.size == 0
+}
+
+test "a full box earns nothing once its fences or its mold have changed" {
+  var saved = at_par(:homemade)
+  full = finished(saved, :homemade)
+  if each(true, false) {
+    saved.lines[Kind.homemade.name] = Line { stations: [down(45), up(45), down(45), up(45), none] }
+  } else {
+    saved.remold(Mold { across: -8 })
+  }
+
+  saved.award(:homemade, full)
+  expect full.filled_the_box() and saved.medals.size == 0
+}
