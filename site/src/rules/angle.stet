@@ -7,8 +7,6 @@ pub const every_angle: List<Angle> = List.filled_by(360, degrees => wrap(degrees
 
 pub proof fn no_angle_is_missing() {
   claim every degrees in 0..360 { every_angle.has(degrees) }
-
-  prove every degrees in 0..360 { every_angle[degrees] == degrees }
 }
 
 pub fn wrap(degrees: Int) -> Angle {

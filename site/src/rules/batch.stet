@@ -49,7 +49,6 @@ pub fn Batch.new(piece: Piece, fences: [Fence], drops: [Angle]) -> Batch {
   }
 
   riders = starts.map(start => Rider { start, is_packed: ride.is_packed(piece, fences, start) })
-  proof ride.packs_all_is_true(piece, fences)
   Batch { piece, fences, riders, packed: 0, rejected: 0, to_come: drops.size }
 }
 

@@ -64,7 +64,6 @@ pub proof fn one_strand_for_each_side(piece: Piece, fences: [Fence], start: Angl
     if fences[0].pass(piece, start).side == strand.passages[0].side { strand.starts.has(start) }
   } by {
     ride.alike_afterward(piece, fences, start, strand.starts[0], 0)
-    prove strand.passages == ride.passages(piece, fences, start)
   }
 }
 

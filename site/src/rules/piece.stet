@@ -37,6 +37,8 @@ pub fn Piece.sides(self) -> List<Side> {
   claim result.size > 0
 
   proof angle.no_angle_is_missing()
+
+  // There's a side, since a piece settles somewhere.
   prove @rests_on(@settle(0))
   angle.every_angle.filter(side => @rests_on(side))
 }

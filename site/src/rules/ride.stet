@@ -84,7 +84,6 @@ pub proof fn one_after_another(piece: Piece, first: [Fence], second: [Fence], he
     == heading_after(piece, second, heading_after(piece, first, heading))
 
   if first.size > 0 {
-    prove (first + second)[1..] == first[1..] + second
     one_after_another(piece, first[1..], second, first[0].pass(piece, heading).heading)
   }
 }

@@ -26,6 +26,7 @@ pub fn finish(piece: Piece, placed: [Fence], room: Int) -> List<Fence>? {
       attempt.added.size == count and attempt.follows_from(piece, first)
     }
 
+    // Dropping the attempts whose headings were seen before has lost no shorter line.
     invariant leads_the_search(piece, attempts, seen)
     invariant every more in -1..=room - count {
       if all_need_over(piece, attempts, more) { needs_over(piece, first, count + more) }

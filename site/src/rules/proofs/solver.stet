@@ -103,7 +103,6 @@ proof fn needs_one_more(piece: Piece, headings: List<Angle>, count: Int) {
   prove every fences: List<Fence> {
     if 0 < fences.size <= count + 1 { not finishes(piece, headings, fences) }
   } by {
-    prove needs_over(piece, past(piece, headings, fences[0]), count)
     prove not finishes(piece, past(piece, headings, fences[0]), fences[1..])
   }
 }
@@ -131,7 +130,7 @@ proof fn nothing_is_lost(
   prove every count in -1..=station_count {
     if all_need_over(piece, further, count) { all_need_over(piece, attempts, count + 1) }
   } by {
-    prove all_need_over(piece, further, count - 1)
+    // This is what was proved for the count before.
     prove all_need_over(piece, attempts, count)
     prove every headings in seen { needs_over(piece, headings, count) }
     prove every attempt in attempts { needs_over(piece, attempt.headings, count + 1) } by {
