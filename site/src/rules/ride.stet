@@ -69,6 +69,7 @@ spec fn can_leave_with(piece: Piece, heading: Angle) -> Bool {
 pub fn is_packed(piece: Piece, fences: [Fence], start: Angle) -> Bool {
   claim never panics
   claim terminates
+  claim result == (heading_after(piece, fences, start) == pocket(piece))
 
   arrival(piece, fences, start) == pocket(piece)
 }

@@ -1,5 +1,5 @@
-import test_tabs { BrowserTab, css }
-import ../playing { counts, open_game, run_whole_batch }
+import test_tabs { BrowserTab, css, wait }
+import ../playing { add_fence, color, counts, open_game, run_whole_batch }
 
 with test_tabs
 
@@ -60,4 +60,29 @@ test "a star belongs to the shape that earned it" {
   tab.type("Corner 1", "50")
   tab.click("Done")
   expect tab.count(css(".medal")) == 0 and counts(tab) == [0, 0, 12]
+}
+
+// This kite's sides face 50, 122, 222 and 326 degrees, so the nearest to level is 32 degrees out.
+// From its balance point the corners lie at 100.8, 185.2, 265.3 and 351.3 degrees.
+test "a turned pocket turns the box, the green band and the figures with it" {
+  set_time_limit(120s)
+  tab = open_kitchen()
+  for spoke, length in [90, 30, 60, 30, 50, 30, 80, 30] {
+    tab.type("Corner {spoke + 1}", "{length}")
+  }
+
+  tab.click("Done")
+  add_fence(tab, 1, -45)
+  wait(1s)
+  expect tab.name_of(css("#braid")) == "The braid: 360 starting angles, then 4. 85 of 360 packed."
+  expect tab.texts(css(".exception")) == [
+    "The stubborn exception: 80 starting angles around −180° will settle on side C, and arrive 100° off.",
+  ]
+
+  band = "#2f3229"
+  expect color(tab, "#braid", 5.0, 115.0) == band and color(tab, "#braid", 5.0, 160.0) != band
+
+  // The tip of the pocket at 1166, 114 leans to the left, and would otherwise point straight up.
+  hollow = "#c49a4e"
+  expect color(tab, ".belt", 1151.0, 94.0) == hollow and color(tab, ".belt", 1164.0, 89.0) != hollow
 }
