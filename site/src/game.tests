@@ -16,6 +16,7 @@ test "a full box earns silver, par earns gold, and gold is never taken away" {
   tab.click("Remove fence 1")
   run_whole_batch(tab)
   expect tab.name_of(css(".medal")) == "Gold star"
+  expect tab.has_text(css(".verdict"), "No line could do it with fewer fences.")
   add_fence(tab, 1, 45)
   run_whole_batch(tab)
   expect tab.name_of(css(".medal")) == "Gold star"

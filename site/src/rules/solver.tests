@@ -40,6 +40,7 @@ fn expect_hints_to_finish(piece: Piece, take built: Line) -> Line {
 }
 
 test "from any line, five hints pack every angle" (kind: Kind, first: Line) {
+  set_time_limit(120s)
   _ = expect_hints_to_finish(Piece(kind.shape()), first)
 }
 

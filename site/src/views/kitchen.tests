@@ -35,6 +35,7 @@ test "corners and the balance point can be dragged, but only so far" {
 test "a symmetrical chocolate can't be packed, and the page says so" {
   set_time_limit(120s)
   tab = open_kitchen()
+  expect tab.has_text(css(".kitchen"), "It can be packed with 4 fences.")
   for corner in 1..=8 {
     tab.type("Corner {corner}", if corner % 2 == 0 { "80" } else { "40" })
   }

@@ -25,6 +25,15 @@ test "a hint goes away when the fences change" {
   expect tab.texts(css(".hint p")) == []
 }
 
+test "a hint takes away a fence that spoils a good line" {
+  tab = open_game(title: "Drop")
+  for (number, slant) in [(1, 45), (2, -70), (5, 45)] { add_fence(tab, number, slant) }
+  tab.click("Hint")
+  expect tab.texts(css(".hint p")) == ["Remove the fence at the fifth station."]
+  tab.click("Do it")
+  expect fences(tab) == ["45° down", "70° up"] and tab.is_disabled("Hint")
+}
+
 test "clearing can be undone, even after choosing another chocolate" {
   tab = open_game()
   expect tab.is_disabled("Clear")
