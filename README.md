@@ -15,36 +15,50 @@ It's written in Stet, whose pages are experimental. It has been tried only in Ch
 
 ## The rules, and how they're kept
 
+The proofs hold for any shape and any fences. They're about the answers that the rules give, and don't rule out a panic in place of an answer. None says what the page shows.
+
 **The side that settles follows from the outline, the balance point and the incoming angle.**
-- Proved: for any shape, a piece rolls one way, its balance point never moves away from the fence, and it stops at the first place where a nudge either way would bring that point no closer. It leaves with that side along the belt.
-- Only tested: the trigonometry that gives those distances, and which way a fence at each slant meets a piece. The settling is compared with hand-worked cases, and with a separate model that uses torque.
+- Proved: at every fence of a ride, a piece starts from the part of it that its heading and the slant turn toward the blade. It rolls the way that brings its balance point closer, never moves that point away, and stops at the first place where a nudge either way would bring it no closer. Only one side fits that, and the piece leaves with it along the belt.
+- Only tested: the trigonometry that gives those distances and a mold's corners, and that a blade is drawn where the rules have it. The settling is compared with hand-worked cases, and at every angle with a separate model that uses torque, for the eight chocolates and for generated molds.
 
 **Pieces that leave a fence on the same side behave alike afterward.**
 - Proved: they have the same side and heading at every later fence, and both are packed or both rejected.
 
 **Packed and rejected pieces add up to the batch.**
-- Proved: packed, rejected and still to come always add up to the batch, and none is still to come once it's over. The packed count is the number of arrivals that the rules pack.
-- Proved: a batch fills the box only if all 360 starting angles would be packed, so nobody wins by luck.
-- Only tested: which heading the box is cut for, and comparing a piece's last heading with it.
+- Proved: packed, rejected and still to come always add up to the batch, and none is still to come once it's over. The packed count is the number of arrivals that face as the pockets do. Of the headings that lay a side along the belt, the pockets have the nearest to forward.
+- Proved: pieces start at the angles that they were dropped at, except that the last is one of the stubborn exception's, if there is one. A batch fills the box only if all 360 starting angles would be packed, so nobody wins by luck.
+- Only tested: that each piece is seen to land where it's counted, and that a change calls the batch off. The page's tests check after every event that the batch is for the chocolate and the fences on the belt.
 
 **The braid tells the truth.**
-- Proved: each starting angle is in exactly one strand, and rides as that strand says. The stubborn exception is the thinnest rejected strand, and there's one whenever any strand is rejected.
-- Only tested: grouping the strands into ropes, and their counts.
+- Proved: each starting angle is in exactly one strand, and rides as that strand says. Angles with the same ride share a strand. The stubborn exception is the thinnest rejected strand, and there's one whenever any strand is rejected.
+- Proved: at every fence each strand is in exactly one rope, and leaves as that rope says. A rope counts its strands' angles, the counts make 360, and strands that have merged never part.
+- Only tested: putting each fence's ropes under that fence, the total of packed angles, and the angle that a strand is said to be "around".
 
-Everything else is only tested: par, hints, the controls, saving, when a star is given, the figures on the page, and the motion between the rules' answers, in which no piece cuts through a blade. The drawings are checked at chosen pixels.
+**Par is the fewest fences that pack every angle.**
+- Proved: some line of that many fences packs all 360, and no shorter one does. There's no par just when no line of up to five would do it.
+- Proved: there's a hint whenever the line rejects an angle and the piece has a par, and none once the line works.
+- Only tested: that the hints are good. From generated lines and molds, five of them pack every angle, and from a bare belt they make par.
+
+**A star is earned.**
+- Proved: a batch earns a star just when it has filled the box, with the shape and the fences that are saved for that chocolate. It earns gold just when no fewer fences could do it, and never turns gold to silver. The other stars, all the fences and the mold are left alone.
+- Proved: a newcomer has no stars, and a change of mold takes away that chocolate's star and nothing else.
+- Only tested: that the page asks for the star when a batch ends, and saves and shows it. Stars that are already in the browser's storage are taken on trust.
+
+Everything else is only tested: reading the fences off their stations in order, the controls, saving, the words and figures on the page, and the motion between the rules' answers, in which no piece cuts through a blade. The drawings are checked at chosen pixels. The limits on a saved fence or mold are checked at run time, as it's read.
 
 ## What the brief left open
 
-- Angles are whole degrees, and a fence turns from 20° to 80° in notches of 5°.
+- Angles are whole degrees, and a fence turns from 20° to 80° in notches of 5°. So a piece may roll past a side that a turn of under 1.5° would tip it off. That happens to about one mold in fifteen, and to none of the factory's chocolates.
 - There's no friction or bouncing, and a piece always has time to settle. One that's balanced exactly on a corner falls the same way each time.
 - Each fence ends in a curl that lays the settled side along the belt. Fences slide across the belt to meet the pieces, so none is missed.
 - The fillings are uneven, so a balance point needn't be at the middle of its outline.
 - A batch is a dozen pieces at random angles, except that the stubborn exception rides last. Changing a fence or the chocolate calls the batch off, and clears its counts.
 - If your own chocolate has no level side, its pockets are turned to the nearest heading that a fence can give it.
+- A full box earns no star if another tab has changed that chocolate's mold or fences meanwhile.
 
 ## The code
 
-In site/src, rules/ has the rules, scene/ has the geometry and the motion, paint/ draws on the canvases, and views/ has the markup. game.stet holds the state.
+In site/src, rules/ has the rules, scene/ has the geometry and the motion, paint/ draws on the canvases, and views/ has the markup. game.stet holds the state, and rules/proofs/ has the lemmas behind par.
 
 The page uses Stet's look, icons, tabs, dialog, toasts and tooltips. It leaves out these parts:
 - extra/sortable, since a drag turns a fence and doesn't reorder anything.
