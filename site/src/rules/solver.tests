@@ -7,6 +7,11 @@ test "no fences can tell a symmetrical bar's ends apart" {
   expect hint(bar(), Line {}) is none
 }
 
+test "nor a four-pointed star's points, though a fence can meet each of them dead on" {
+  star = Mold { lengths: [80, 40, 80, 40, 80, 40, 80, 40], across: 0, down: 0 }
+  expect par(Piece(star.shape())) is none
+}
+
 test "a hint adds the next fence, changes a wrong one or removes one too many" {
   drop = Piece(Kind.drop.shape())
   expect hint(drop, Line {})?.station == 0
