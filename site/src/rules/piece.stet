@@ -5,6 +5,8 @@
 import ./angle { Angle, wrap }
 import ./shape { Shape }
 
+part proofs/piece
+
 // A flat side is known by the direction that it faces when the piece faces forward.
 pub type Side = Angle
 
@@ -85,6 +87,28 @@ pub spec fn Piece.comes_to_rest(self, facing: Angle, side: Side) -> Bool {
 pub proof fn only_one_side(a: Piece, b: Piece, facing: Angle, side_a: Side, side_b: Side) {
   require a.shape == b.shape
   claim if a.comes_to_rest(facing, side_a) and b.comes_to_rest(facing, side_b) { side_a == side_b }
+}
+
+// Whether a half turn leaves the balance point just as far from every fence. That leaves out a
+// piece that could lie equally well at 359 degrees and at 0, as a round one can, since it has to
+// stop somewhere.
+pub spec fn Piece.is_symmetrical(self) -> Bool {
+  @shape.reach(359) != @shape.reach(0) and every direction in 0..360 {
+    @shape.reach(direction) == @shape.reach(wrap(direction + 180))
+  }
+}
+
+// A fence treats a symmetrical piece's two ends alike.
+pub proof fn ends_settle_alike(piece: Piece, facing: Angle) {
+  require piece.is_symmetrical()
+  claim piece.settle(wrap(facing + 180)) == wrap(piece.settle(facing) + 180)
+
+  spec (opposite, side) = (wrap(facing + 180), piece.settle(facing))
+  prove piece.tipping(opposite) == piece.tipping(facing)
+  ends_roll_alike(piece, facing, side, piece.tipping(facing))
+  slopes_alike(piece, side)
+  prove piece.comes_to_rest(opposite, wrap(side + 180))
+  only_one_side(piece, piece, opposite, piece.settle(opposite), wrap(side + 180))
 }
 
 // Whether every degree of the roll from `from` to `to` brings the balance point closer.

@@ -1,3 +1,4 @@
+import ./mold { Mold }
 import ./samples { bar, sharp }
 import ./shape { Corner, Point }
 
@@ -27,4 +28,21 @@ test "even a perfectly round piece comes to a stop" {
   corners: List<Corner> = [Corner { x: 0, y: 0, radius: 50 }]
   piece = Piece(Shape { corners, balance: Point { x: 0, y: 0 } })
   expect piece.settle(each(0, 1, 200, 359)) == 0
+}
+
+// The same chocolate, molded a quarter turn further clockwise.
+fn quarter_turned(before: Mold) -> Mold {
+  var after = Mold { across: -before.down, down: before.across }
+  for spoke, length in before.lengths { after.lengths[(spoke + 2) % mold.spoke_count] = length }
+  after
+}
+
+test "a piece settles the same whichever way around it was molded" (own_mold: Mold) {
+  // A balance point that's in line with a spoke lets the piece balance exactly on that corner.
+  for made in [own_mold, Mold { ..own_mold, across: 0 }, Mold { ..own_mold, down: 0 }] {
+    (piece, turned) = (Piece(made.shape()), Piece(quarter_turned(made).shape()))
+    for facing in 0..360 {
+      expect turned.settle(wrap(facing + 90)) == wrap(piece.settle(facing) + 90)
+    }
+  }
 }

@@ -1,7 +1,9 @@
 // A piece's ride past every fence, and whether it fits the box at the end.
 import ./angle { Angle }
 import ./fence { Fence, Passage, Steer }
-import ./piece { Piece }
+import ./piece { Piece, ends_settle_alike }
+
+part proofs/ride
 
 // What happens at each fence to a piece that's dropped with the heading `start`.
 pub fn passages(piece: Piece, fences: [Fence], start: Angle) -> List<Passage> {
@@ -110,4 +112,12 @@ pub proof fn alike_afterward(piece: Piece, fences: [Fence], a: Angle, b: Angle, 
   decreases fences.size - at
 
   if at + 1 < fences.size { alike_afterward(piece, fences, a, b, at + 1) }
+}
+
+// The factory has no sensors, so no line can pack a piece whose two ends feel the same.
+pub proof fn symmetry_cannot_be_packed(piece: Piece, fences: [Fence]) {
+  require piece.is_symmetrical()
+  claim not packs_all(piece, fences)
+
+  ends_stay_opposite(piece, fences, 0)
 }

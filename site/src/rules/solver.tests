@@ -12,6 +12,15 @@ test "nor a four-pointed star's points, though a fence can meet each of them dea
   expect par(Piece(star.shape())) is none
 }
 
+test "nor the ends of any mold that's the same after a half turn" (half: [mold.Length; 4]) {
+  var made = Mold { across: 0, down: 0 }
+  for spoke, length in half {
+    (made.lengths[spoke], made.lengths[spoke + 4]) = (length, length)
+  }
+
+  expect par(Piece(made.shape())) is none
+}
+
 test "a hint adds the next fence, changes a wrong one or removes one too many" {
   drop = Piece(Kind.drop.shape())
   expect hint(drop, Line {})?.station == 0
