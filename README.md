@@ -19,6 +19,7 @@ The proofs hold for any shape and any fences. They're about the answers that the
 
 **The side that settles follows from the outline, the balance point and the incoming angle.**
 - Proved: at every fence of a ride, a piece starts from the part of it that its heading and the slant turn toward the blade. It rolls the way that brings its balance point closer, never moves that point away, and stops at the first place where a nudge either way would bring it no closer. Only one side fits that, and the piece leaves with it along the belt.
+- Proved: no line packs a piece that's the same after a half turn, balance point and all, since a fence can't tell its ends apart. That leaves out a piece that lies equally well at 359° and at 0°, as a round one does. That it covers every symmetrical mold is only tested.
 - Only tested: the trigonometry that gives those distances and a mold's corners, and that a blade is drawn where the rules have it. The settling is compared with hand-worked cases, and at every angle with a separate model that uses torque, for the eight chocolates and for generated molds.
 
 **Pieces that leave a fence on the same side behave alike afterward.**
@@ -49,7 +50,7 @@ Everything else is only tested: reading the fences off their stations in order, 
 ## What the brief left open
 
 - Angles are whole degrees, and a fence turns from 20° to 80° in notches of 5°. So a piece may roll past a side that a turn of under 1.5° would tip it off. That happens to about one mold in fifteen, and to none of the factory's chocolates.
-- There's no friction or bouncing, and a piece always has time to settle. One that's balanced exactly on a corner falls the same way each time.
+- There's no friction or bouncing, and a piece always has time to settle. One that's balanced exactly on a corner falls clockwise, whichever corner it is.
 - Each fence ends in a curl that lays the settled side along the belt. Fences slide across the belt to meet the pieces, so none is missed.
 - The fillings are uneven, so a balance point needn't be at the middle of its outline.
 - A batch is a dozen pieces at random angles, except that the stubborn exception rides last. Changing a fence or the chocolate calls the batch off, and clears its counts.

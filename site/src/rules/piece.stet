@@ -45,12 +45,13 @@ pub fn Piece.sides(self) -> List<Side> {
   angle.every_angle.filter(side => @rests_on(side))
 }
 
-// Which way the point of contact moves as the piece starts to roll, where 1 is clockwise.
+// Which way the point of contact moves as the piece starts to roll, where 1 is clockwise. A tie
+// goes the same way on every corner, so that it can't tell two like corners apart.
 pub fn Piece.tipping(self, facing: Angle) -> Int {
   claim result == 1 or result == -1
   claim @shape.reach(wrap(facing + result)) <= @shape.reach(wrap(facing - result))
 
-  if @is_closer(wrap(facing + 1), wrap(facing - 1)) { 1 } else { -1 }
+  if @reaches[wrap(facing + 1)] < @reaches[wrap(facing - 1)] { 1 } else { -1 }
 }
 
 // The side that ends up against a fence, when the piece meets it with `facing` turned toward it.
