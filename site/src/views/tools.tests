@@ -46,3 +46,15 @@ test "clearing can be undone, even after choosing another chocolate" {
   choose(tab, "Cordial")
   expect fences(tab) == ["35° up"]
 }
+
+test "fences that were built since a Clear aren't lost to its Undo" {
+  tab = open_game()
+  add_fence(tab, 3, -35)
+  tab.click("Clear")
+  add_fence(tab, 1, 25)
+  add_fence(tab, 2, 60)
+  tab.click("Undo")
+  expect fences(tab) == ["35° up"] and tab.is_visible("Undo")
+  tab.click("Undo")
+  expect fences(tab) == ["25° down", "60° down"]
+}
