@@ -1,4 +1,5 @@
-import test_tabs { css }
+import random
+import test_tabs { BrowserTab, css, open_tab }
 import ../playing { add_fence, choose, counts, fences, open_game, run_whole_batch }
 
 with test_tabs
@@ -57,4 +58,48 @@ test "fences that were built since a Clear aren't lost to its Undo" {
   expect fences(tab) == ["35° up"] and tab.is_visible("Undo")
   tab.click("Undo")
   expect fences(tab) == ["25° down", "60° down"]
+}
+
+// What's at each station, with the empty ones too.
+fn stations(tab: BrowserTab) -> List<Text> { tab.texts(css(".station:not(.trial)")) }
+
+fn press_newest_undo(tab: BrowserTab) {
+  tab.press("f8")
+  expect tab.texts(css(":focus")) == ["Undo"]
+  tab.press("enter")
+}
+
+test "whatever a Clear or an Undo takes off the belt can be put back, whichever tab built it" {
+  set_time_limit(120s)
+  tabs = [open_game(), open_tab("/")]
+  tabs[1].set_frame_rate(4)
+  var rng = random.new(each(1, 2, 3))
+  for _ in 0..20 {
+    tab = tabs[rng.below(2)]
+    (before, was_bare) = (stations(tab), fences(tab).is_empty())
+    match rng.below(4) {
+      0 if not was_bare => tab.click("Clear")
+      1 | 2 if tab.count("Undo") > 0 => press_newest_undo(tab)
+      else => {
+        number = 1 + rng.below(5)
+        tab.click(
+          if before[number - 1] == "Add fence" {
+            "Add fence {number}"
+          } else {
+            "Flip fence {number}"
+          }
+        )
+        continue
+      }
+    }
+
+    (after, is_bare) = (stations(tab), fences(tab).is_empty())
+    if was_bare or after == before { continue }
+    press_newest_undo(tab)
+    expect tabs.all(it => stations(it) == before)
+
+    // Taking the step again leaves an Undo waiting for the steps that follow.
+    if is_bare { tab.click("Clear") } else { press_newest_undo(tab) }
+    expect tabs.all(it => stations(it) == after)
+  }
 }
