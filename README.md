@@ -55,6 +55,7 @@ Everything else is only tested: reading the fences off their stations in order, 
 - The fillings are uneven, so a balance point needn't be at the middle of its outline.
 - A batch is a dozen pieces at random angles, except that the stubborn exception rides last. Changing a fence or the chocolate calls the batch off, and clears its counts.
 - If your own chocolate has no level side, its pockets are turned to the nearest heading that a fence can give it.
+- If fences have been built since a Clear, its Undo replaces them, and offers an Undo of its own.
 - A full box earns no star if another tab has changed that chocolate's mold or fences meanwhile.
 
 ## The code
@@ -64,5 +65,5 @@ In site/src, rules/ has the rules, scene/ has the geometry and the motion, paint
 The page uses Stet's look, icons, tabs, dialog, toasts and tooltips. It leaves out these parts:
 - extra/sortable, since a drag turns a fence and doesn't reorder anything.
 - extra/zoomable, since its drag would compete with a fence's. On a phone the belt scrolls sideways.
-- extra/undo, since only Clear loses more than one setting, and its toast undoes that.
+- extra/undo, since only Clear loses more than one fence, and its toast undoes that.
 - widgets/shortcuts, since the only key is Escape, which takes back a drag.

@@ -76,13 +76,16 @@ pub fn reshape(handle: Handle, point: Vector) {
   @saved.change(it => it.remold(handles.pulled(it.own_mold, handle, point)))
 }
 
-pub action clear_belt() {
+pub fn clear_belt() { replace_line(@kind, Line {}, "Cleared") }
+
+// Fences may have been built since a Clear, here or in another tab, so an Undo can be undone too.
+action replace_line(of: Kind, take wanted: Line, verb: Literal) {
   overlap if running
 
-  (name, cleared) = (@kind.name, @built)
-  @saved.change(it => it.lines[name] = Line {})
-  if await toasts.show_with_button("Cleared the fences for {@kind.title}.", "Undo") {
-    @saved.change(it => it.lines[name] = cleared)
+  displaced = @saved.change(it => replace(edit it.lines.get_or_insert(of.name, Line {}), wanted))
+  if displaced.fences().is_empty() or displaced == wanted { return }
+  if await toasts.show_with_button("{verb} the fences for {of.title}.", "Undo") {
+    replace_line(of, displaced, "Replaced")
   }
 }
 
