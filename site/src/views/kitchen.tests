@@ -9,6 +9,20 @@ fn open_kitchen() -> BrowserTab {
   tab
 }
 
+// The first mold, once it has earned a star.
+fn open_starred_kitchen() -> BrowserTab {
+  tab = open_game(title: "Your own")
+  while not tab.is_disabled("Hint") {
+    tab.click("Hint")
+    tab.click("Do it")
+  }
+
+  run_whole_batch(tab)
+  expect tab.count(css(".medal")) == 1
+  tab.click("Reshape it")
+  tab
+}
+
 // The worktop is 220 of the shape's units wide.
 fn point(tab: BrowserTab, x: F64, y: F64) {
   unit = tab.bounding_box(css("#worktop")).width / 220.0
@@ -49,15 +63,7 @@ test "a symmetrical chocolate can't be packed, and the page says so" {
 
 test "a star belongs to the shape that earned it" {
   set_time_limit(120s)
-  tab = open_game(title: "Your own")
-  while not tab.is_disabled("Hint") {
-    tab.click("Hint")
-    tab.click("Do it")
-  }
-
-  run_whole_batch(tab)
-  expect tab.count(css(".medal")) == 1
-  tab.click("Reshape it")
+  tab = open_starred_kitchen()
   tab.type("Corner 1", "50")
   tab.click("Done")
   expect tab.count(css(".medal")) == 0 and counts(tab) == [0, 0, 12]
@@ -86,4 +92,19 @@ test "a turned pocket turns the box, the green band and the figures with it" {
   // The tip of the pocket at 1166, 114 leans to the left, and would otherwise point straight up.
   hollow = "#c49a4e"
   expect color(tab, ".belt", 1151.0, 94.0) == hollow and color(tab, ".belt", 1164.0, 89.0) != hollow
+}
+
+test "Escape takes back a drag, and the star is kept" {
+  set_time_limit(120s)
+  tab = open_starred_kitchen()
+  point(tab, 50.0, 0.0)
+  tab.pointer_down()
+  point(tab, 80.0, 0.0)
+  expect tab.value("Corner 3") == "80"
+  tab.press("escape")
+  tab.pointer_up()
+  tab.reload()
+  expect tab.count(css(".medal")) == 1
+  tab.click("Reshape it")
+  expect tab.value("Corner 3") == "50"
 }
