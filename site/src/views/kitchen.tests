@@ -24,9 +24,13 @@ fn open_starred_kitchen() -> BrowserTab {
 }
 
 // The worktop is 220 of the shape's units wide.
+fn on_screen(tab: BrowserTab, spot: Vector) -> Vector {
+  (spot + at(110.0, 110.0)) * (tab.bounding_box(css("#worktop")).width / 220.0)
+}
+
 fn point(tab: BrowserTab, x: F64, y: F64) {
-  unit = tab.bounding_box(css("#worktop")).width / 220.0
-  tab.point_at(css("#worktop"), (x + 110.0) * unit, (y + 110.0) * unit)
+  spot = on_screen(tab, at(x, y))
+  tab.point_at(css("#worktop"), spot.x, spot.y)
 }
 
 test "corners and the balance point can be dragged, but only so far" {
@@ -107,4 +111,25 @@ test "Escape takes back a drag, and the star is kept" {
   expect tab.count(css(".medal")) == 1
   tab.click("Reshape it")
   expect tab.value("Corner 3") == "50"
+}
+
+type Ending = escape | interruption | home
+
+test "a drag of any handle that's taken back, interrupted or brought home leaves all as it was" {
+  set_time_limit(120s)
+  tab = open_starred_kitchen()
+  ending = each(Ending.escape, Ending.interruption, Ending.home)
+  (saved, shown) = (tab.stored(:local, "every-chocolate"), tab.screen())
+  for handle in List.filled_by(mold.spoke_count, spoke => Handle.corner(spoke)) + [Handle.balance] {
+    home = handles.position(mold.Mold {}, handle)
+    away = home + home / home.length() * (if home.length() > 70.0 { -15.0 } else { 15.0 })
+    (from, to) = (on_screen(tab, home), on_screen(tab, away))
+    tab.finger_down(css("#worktop"), from.x, from.y)
+    tab.finger_move(css("#worktop"), to.x, to.y)
+    expect tab.screen() != shown
+    if ending == :escape { tab.press("escape") }
+    if ending == :home { tab.finger_move(css("#worktop"), from.x, from.y) }
+    if ending == :interruption { tab.cancel_touch() } else { tab.finger_up() }
+    expect tab.stored(:local, "every-chocolate") == saved and tab.screen() == shown
+  }
 }
