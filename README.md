@@ -56,6 +56,7 @@ Everything else is only tested: reading the fences off their stations in order, 
 - A batch is a dozen pieces at random angles, except that the stubborn exception rides last. Changing a fence or the chocolate calls the batch off, and clears its counts.
 - If your own chocolate has no level side, its pockets are turned to the nearest heading that a fence can give it.
 - If fences have been built since a Clear, its Undo replaces them, and offers an Undo of its own.
+- A dragged mold is saved when it's let go, and a slider's change at once.
 - A full box earns no star if another tab has changed that chocolate's mold or fences meanwhile.
 
 ## The code
@@ -66,4 +67,4 @@ The page uses Stet's look, icons, tabs, dialog, toasts and tooltips. It leaves o
 - extra/sortable, since a drag turns a fence and doesn't reorder anything.
 - extra/zoomable, since its drag would compete with a fence's. On a phone the belt scrolls sideways.
 - extra/undo, since only Clear loses more than one fence, and its toast undoes that.
-- widgets/shortcuts, since the only key is Escape, which takes back a drag.
+- widgets/shortcuts, since the only key is Escape, which takes back a drag of a fence or of a mold's handle.

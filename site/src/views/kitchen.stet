@@ -4,38 +4,59 @@ import widgets/dialog
 import ../game
 import ../paint/ink
 import ../paint/worktop
-import ../rules/mold { furthest_shift }
+import ../rules/mold { Mold, furthest_shift }
+import ../rules/piece { Piece }
+import ../rules/solver
 import ../scene/handles { Handle }
 import ../scene/vector { Vector, at, toward }
 import ../words
 
+// A handle that's being held, and where it has been pulled to.
+data Drag { handle: Handle, point: Vector }
+
+fn pulled_by(take shown: Mold, drags: Map<Int, Drag>) -> Mold {
+  for _, drag in drags { shown = handles.pulled(shown, drag.handle, drag.point) }
+  shown
+}
+
 pub view Kitchen(on.close) {
-  <dialog.Dialog class="kitchen" aria-label="The test kitchen" on.close={on.close()}>
+  // Each pointer's drag. It isn't saved until it's let go, so taking it back costs no star.
+  var drags = Map<Int, Drag>()
+  live shown = pulled_by(game.own_mold, @drags)
+  live piece = Piece(@shown.shape())
+
+  <dialog.Dialog
+    class="kitchen"
+    aria-label="The test kitchen"
+    on.close={if @drags.is_empty() { on.close() } else { @drags.clear() }}
+  >
     <h2>"The test kitchen"</h2>
     <p>"Drag the corners and the gold balance point, or use the sliders."</p>
-    <div class="counter"><Worktop/><Sliders/></div>
+    <div class="counter">
+      <Worktop shown={@shown} drags={edit @drags}/><Sliders shown={@shown}/>
+    </div>
     <footer>
-      <p role="status">"It has {words.side_count(game.piece)}. {words.prospects(game.par)}"</p>
+      <p role="status">
+        "It has {words.side_count(@piece)}. {words.prospects(solver.par(@piece))}"
+      </p>
       <button class="primary" on.click={on.close()}>"Done"</button>
     </footer>
   </dialog.Dialog>
 }
 
-view Worktop() {
-  // The handle that each pointer is holding.
-  var held = Map<Int, Handle>()
-
+view Worktop(shown: Mold, edit drags: Map<Int, Drag>) {
   task repaint {
-    restart on game.own_mold
+    restart on shown
 
     await next_draw()
     pen = ink.fresh_pen(document.element("canvas#worktop"), worktop.size, worktop.size) else return
-    worktop.paint(pen, game.own_mold)
+    worktop.paint(pen, shown)
   }
 
   fn press(event: PointerEvent) {
     if event.button != 0 { return }
-    if handles.near(game.own_mold, point_of(event)) is some(handle) { @held[event.id] = handle }
+    handle = handles.near(shown, point_of(event)) else return
+    @drags[event.id] = Drag { handle, point: handles.position(shown, handle) }
   }
 
   <canvas
@@ -43,11 +64,11 @@ view Worktop() {
     role="img"
     aria-label="Your chocolate"
     on.pointerdown={press(event)}
-    on.pointermove={
-      if @held.get(event.id) is some(handle) { game.reshape(handle, point_of(event)) }
+    on.pointermove={if edit @drags.get(event.id) is some(drag) { drag.point = point_of(event) }}
+    on.pointerup={
+      if @drags.swap_remove(event.id) is some(drag) { game.reshape(drag.handle, drag.point) }
     }
-    on.pointerup={_ = @held.swap_remove(event.id)}
-    on.pointercancel={_ = @held.swap_remove(event.id)}
+    on.pointercancel={_ = @drags.swap_remove(event.id)}
   ></canvas>
 }
 
@@ -55,8 +76,8 @@ fn point_of(event: PointerEvent) -> Vector {
   worktop.to_shape_units(at(event.x, event.y) * (worktop.size / event.width))
 }
 
-view Sliders() {
-  live balance = handles.position(game.own_mold, :balance)
+view Sliders(shown: Mold) {
+  live balance = handles.position(shown, :balance)
 
   <div class="sliders">
     for spoke in 0..mold.spoke_count {
@@ -64,7 +85,7 @@ view Sliders() {
         name="Corner {spoke + 1}"
         low={mold.shortest}
         high={mold.longest}
-        now={game.own_mold.lengths[spoke]}
+        now={shown.lengths[spoke]}
         on.slide={game.reshape(:corner(spoke), toward(mold.direction(spoke)) * value)}
       />
     }
@@ -72,14 +93,14 @@ view Sliders() {
       name="Balance across"
       low={-furthest_shift}
       high={furthest_shift}
-      now={game.own_mold.across}
+      now={shown.across}
       on.slide={game.reshape(:balance, at(value, @balance.y))}
     />
     <Slider
       name="Balance down"
       low={-furthest_shift}
       high={furthest_shift}
-      now={game.own_mold.down}
+      now={shown.down}
       on.slide={game.reshape(:balance, at(@balance.x, value))}
     />
   </div>

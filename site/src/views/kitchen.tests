@@ -133,3 +133,20 @@ test "a drag of any handle that's taken back, interrupted or brought home leaves
     expect tab.stored(:local, "every-chocolate") == saved and tab.screen() == shown
   }
 }
+
+test "the worktop follows a drag, and only Escape with nothing held closes the kitchen" {
+  set_time_limit(120s)
+  tab = open_kitchen()
+  spot = on_screen(tab, at(70.0, 0.0)) + at(0.0, 6.0)
+  doily = tab.color_at(css("#worktop"), spot.x, spot.y)
+  point(tab, 50.0, 0.0)
+  tab.pointer_down()
+  point(tab, 85.0, 0.0)
+  expect tab.color_at(css("#worktop"), spot.x, spot.y) != doily
+  tab.press("escape")
+  point(tab, 80.0, 0.0)
+  tab.pointer_up()
+  expect tab.color_at(css("#worktop"), spot.x, spot.y) == doily
+  tab.press("escape")
+  expect tab.count(css(".kitchen")) == 0
+}
