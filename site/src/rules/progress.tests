@@ -48,3 +48,14 @@ test "a full box earns nothing once its fences or its mold have changed" {
   saved.award(:homemade, full)
   expect full.filled_the_box() and saved.medals.size == 0
 }
+
+test "a spoke that moves too little to change the outline keeps the star" {
+  var saved = at_par(:homemade)
+  saved.award(:homemade, finished(saved, :homemade))
+
+  // On a diagonal, 88 and 87 both put the corner at 62, 62.
+  nudged = Mold { lengths: [60, 34, 50, 87, 44, 88, 50, 34] }
+  expect nudged.shape() == saved.own_mold.shape()
+  saved.remold(nudged)
+  expect saved.own_mold == nudged and saved.medal(:homemade) == :gold
+}
