@@ -72,7 +72,8 @@ pub fn Progress.award(edit self, kind: Kind, counted: Batch) {
 
 // A new shape is a new puzzle, so the old one's medal goes.
 pub fn Progress.remold(edit self, changed: Mold) {
-  claim if changed == old @own_mold { identical(self, old self) } else { @medal(:homemade) is none }
+  spec is_same_shape = changed.shape() == (old @own_mold).shape()
+  claim if is_same_shape { identical(@medals, old @medals) } else { @medal(:homemade) is none }
   claim every other: Kind {
     other == :homemade or @medal(other) == (old self).medal(other)
   }
