@@ -42,7 +42,7 @@ The proofs hold for any shape and any fences. They're about the answers that the
 
 **A star is earned.**
 - Proved: a batch earns a star just when it has filled the box, with the shape and the fences that are saved for that chocolate. It earns gold just when no fewer fences could do it, and never turns gold to silver. The other stars, all the fences and the mold are left alone.
-- Proved: a newcomer has no stars, and a change of mold takes away that chocolate's star and nothing else.
+- Proved: a newcomer has no stars, and remolding takes away that chocolate's star just when its shape changes, and takes nothing else.
 - Only tested: that the page asks for the star when a batch ends, and saves and shows it. Stars that are already in the browser's storage are taken on trust.
 
 Everything else is only tested: reading the fences off their stations in order, the controls, saving, the words and figures on the page, and the motion between the rules' answers, in which no piece cuts through a blade. The drawings are checked at chosen pixels. The limits on a saved fence or mold are checked at run time, as it's read.
@@ -57,7 +57,7 @@ Everything else is only tested: reading the fences off their stations in order, 
 - If your own chocolate has no level side, its pockets are turned to the nearest heading that a fence can give it.
 - If fences have been built since a Clear, its Undo replaces them, and offers an Undo of its own.
 - A dragged mold is saved when it's let go, and a slider's change at once.
-- A full box earns no star if another tab has changed that chocolate's mold or fences meanwhile.
+- A full box earns no star if another tab has changed that chocolate's shape or fences meanwhile.
 
 ## The code
 

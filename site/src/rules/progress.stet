@@ -70,7 +70,7 @@ pub fn Progress.award(edit self, kind: Kind, counted: Batch) {
   }
 }
 
-// A new shape is a new puzzle, so the old one's medal goes.
+// A new shape is a new puzzle, so the old one's medal goes. Two molds can round to one shape.
 pub fn Progress.remold(edit self, changed: Mold) {
   spec is_same_shape = changed.shape() == (old @own_mold).shape()
   claim if is_same_shape { identical(@medals, old @medals) } else { @medal(:homemade) is none }
@@ -80,7 +80,6 @@ pub fn Progress.remold(edit self, changed: Mold) {
 
   claim identical(self, Progress { ..old self, medals: @medals, own_mold: changed })
 
-  if changed == @own_mold { return }
+  if changed.shape() != @own_mold.shape() { _ = @medals.swap_remove(Kind.homemade.name) }
   @own_mold = changed
-  _ = @medals.swap_remove(Kind.homemade.name)
 }
