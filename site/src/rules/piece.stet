@@ -107,7 +107,6 @@ pub proof fn ends_settle_alike(piece: Piece, facing: Angle) {
   spec (opposite, side) = (wrap(facing + 180), piece.settle(facing))
   prove piece.tipping(opposite) == piece.tipping(facing)
   ends_roll_alike(piece, facing, side, piece.tipping(facing))
-  slopes_alike(piece, side)
   prove piece.comes_to_rest(opposite, wrap(side + 180))
   only_one_side(piece, piece, opposite, piece.settle(opposite), wrap(side + 180))
 }

@@ -6,7 +6,6 @@ proof fn ends_roll_alike(piece: Piece, from: Angle, to: Angle, step: Int) {
   claim piece.rolls_down(wrap(from + 180), wrap(to + 180), step)
 
   spec (far_from, far_to) = (wrap(from + 180), wrap(to + 180))
-  prove wrap(far_to - far_from) == wrap(to - from) and wrap(far_from - far_to) == wrap(from - to)
   prove every at in 0..360 {
     if step == 1 {
       if wrap(at - far_from) < wrap(to - from) { piece.is_closer(wrap(at + 1), at) }
