@@ -13,9 +13,14 @@ It's written in Stet, whose pages are experimental. It has been tried only in Ch
     stet prove          # proves the claims
     stet test           # runs the tests, for which it needs Chromium
 
+## Questions for the owner
+
+- **Are whole degrees fine enough for homemade chocolates?** Rounding can drop a side that barely holds a piece, or change which way it falls near a corner. With angles fifty times finer, about one mold in sixteen has another par, or none. The factory's chocolates keep theirs.
+- **Should a mold get its star back when it returns to the shape that earned it?** Today a new shape takes the star at once, with no warning and no Undo, and it has to be won again.
+
 ## The rules, and how they're kept
 
-The proofs hold for any shape and any fences. They're about the answers that the rules give, and don't rule out a panic in place of an answer. None says what the page shows.
+The proofs hold for any shape and any fences, in whole degrees. They're about the answers that the rules give, and don't rule out a panic in place of an answer. None says what the page shows.
 
 **The side that settles follows from the outline, the balance point and the incoming angle.**
 - Proved: at every fence of a ride, a piece starts from the part of it that its heading and the slant turn toward the blade. It rolls the way that brings its balance point closer, never moves that point away, and stops at the first place where a nudge either way would bring it no closer. Only one side fits that, and the piece leaves with it along the belt.
