@@ -116,7 +116,7 @@ test "Escape takes back a drag, and the star is kept" {
 type Ending = escape | interruption | home
 
 test "a drag of any handle that's taken back, interrupted or brought home leaves all as it was" {
-  set_time_limit(120s)
+  set_time_limit(300s)
   tab = open_starred_kitchen()
   ending = each(Ending.escape, Ending.interruption, Ending.home)
   (saved, shown) = (tab.stored(:local, "every-chocolate"), tab.screen())

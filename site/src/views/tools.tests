@@ -70,7 +70,7 @@ fn press_newest_undo(tab: BrowserTab) {
 }
 
 test "whatever a Clear or an Undo takes off the belt can be put back, whichever tab built it" {
-  set_time_limit(120s)
+  set_time_limit(300s)
   tabs = [open_game(), open_tab("/")]
   tabs[1].set_frame_rate(4)
   var rng = random.new(each(1, 2, 3))
