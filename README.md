@@ -15,12 +15,13 @@ It's written in Stet, whose pages are experimental. It has been tried only in Ch
 
 ## Questions for the owner
 
-- **Are whole degrees fine enough for homemade chocolates?** Rounding can drop a side that barely holds a piece, or change which way it falls near a corner. With angles fifty times finer, about one mold in sixteen has another par, or none. The factory's chocolates keep theirs.
 - **Should a mold get its star back when it returns to the shape that earned it?** Today a new shape takes the star at once, with no warning and no Undo, and it has to be won again.
 
 ## The rules, and how they're kept
 
 The proofs hold for any shape and any fences, in whole degrees. They're about the answers that the rules give, and don't rule out a panic in place of an answer. None says what the page shows.
+
+**Angles are whole degrees.** Rounding can drop a side that barely holds a piece, or change which way it falls near a corner. So with finer angles some molds would have another par, or none: about one in sixteen, with angles fifty times finer. The factory's chocolates would keep theirs.
 
 **The side that settles follows from the outline, the balance point and the incoming angle.**
 - Proved: at every fence of a ride, a piece starts from the part of it that its heading and the slant turn toward the blade. It rolls the way that brings its balance point closer, never moves that point away, and stops at the first place where a nudge either way would bring it no closer. Only one side fits that, and the piece leaves with it along the belt.
@@ -54,7 +55,8 @@ Everything else is only tested: reading the fences off their stations in order, 
 
 ## What the brief left open
 
-- Angles are whole degrees, and a fence turns from 20° to 80° in notches of 5°. So a piece may roll past a side that a turn of under 1.5° would tip it off. That happens to about one mold in fifteen, and to none of the factory's chocolates.
+- A fence turns from 20° to 80° in notches of 5°.
+- Since angles are whole degrees, a piece may roll past a side that a turn of under 1.5° would tip it off. That happens to about one mold in fifteen, and to none of the factory's chocolates.
 - There's no friction or bouncing, and a piece always has time to settle. One that's balanced exactly on a corner falls clockwise, whichever corner it is.
 - Each fence ends in a curl that lays the settled side along the belt. Fences slide across the belt to meet the pieces, so none is missed.
 - The fillings are uneven, so a balance point needn't be at the middle of its outline.
