@@ -23,6 +23,19 @@ fn open_starred_kitchen() -> BrowserTab {
   tab
 }
 
+// The first mold, with gold from a line that also packs it with Corner 1 at 61.
+fn open_golden_kitchen() -> BrowserTab {
+  tab = open_game(title: "Your own")
+  for number, slant in [20, 55, 45, -20] { add_fence(tab, number + 1, slant) }
+  run_whole_batch(tab)
+  tab.click("Reshape it")
+  tab
+}
+
+fn star(tab: BrowserTab) -> Text? {
+  if tab.count(css(".medal")) == 0 { none } else { tab.attribute(css(".medal"), "aria-label") }
+}
+
 // The worktop is 220 of the shape's units wide.
 fn on_screen(tab: BrowserTab, spot: Vector) -> Vector {
   (spot + at(110.0, 110.0)) * (tab.bounding_box(css("#worktop")).width / 220.0)
@@ -71,6 +84,18 @@ test "a star belongs to the shape that earned it" {
   tab.type("Corner 1", "50")
   tab.click("Done")
   expect tab.count(css(".medal")) == 0 and counts(tab) == [0, 0, 12]
+}
+
+test "a star comes back with its shape, with no batch run" {
+  set_time_limit(120s)
+  tab = open_golden_kitchen()
+  expect star(tab) == "Gold star"
+  tab.type("Corner 1", "61")
+  expect star(tab) is none
+  tab.type("Corner 1", "60")
+  expect star(tab) == "Gold star" and counts(tab) == [0, 0, 12]
+  tab.type("Corner 4", "87")
+  expect star(tab) == "Gold star"
 }
 
 // This kite's sides face 50, 122, 222 and 326 degrees, so the nearest to level is 32 degrees out.
