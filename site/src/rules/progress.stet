@@ -6,6 +6,7 @@ import ./fence { Fence }
 import ./line { Line }
 import ./mold { Mold }
 import ./ride
+import ./shape { Shape }
 import ./solver
 
 // A full box earns silver, and gold if no fewer fences could have filled it.
@@ -19,6 +20,17 @@ pub type Progress {
   pub lines: Map<Text, Line> = Map(),
   medals: Map<Text, Medal> = Map(),
   pub readonly own_mold: Mold = Mold {},
+}
+  // Whatever the player does, no homemade shape's star is lost or turns from gold to silver.
+  claim every method {
+    every outline: Shape {
+      worth(kept_for(outline, @medals, @own_mold))
+        >= worth(kept_for(outline, old @medals, old @own_mold))
+    }
+  }
+
+spec fn worth(medal: Medal?) -> Int {
+  if medal == :gold { 2 } else if medal == :silver { 1 } else { 0 }
 }
 
 pub Progress is Json
@@ -34,6 +46,11 @@ pub fn first_visit() -> Progress {
 }
 
 pub fn Progress.medal(self, kind: Kind) -> Medal? { @medals.get(kind.name) }
+
+// The star that's kept for a homemade shape.
+spec fn kept_for(outline: Shape, medals: Map<Text, Medal>, own_mold: Mold) -> Medal? {
+  if outline == own_mold.shape() { medals.get(Kind.homemade.name) } else { none }
+}
 
 pub fn Progress.line(self, kind: Kind) -> Line { @lines.get(kind.name) else Line {} }
 

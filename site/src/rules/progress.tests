@@ -1,3 +1,5 @@
+import json
+import ./mold { Length, Shift }
 import ./piece { Piece }
 import ./samples { down, up }
 
@@ -58,4 +60,46 @@ test "a spoke that moves too little to change the outline keeps the star" {
   expect nudged.shape() == saved.own_mold.shape()
   saved.remold(nudged)
   expect saved.own_mold == nudged and saved.medal(:homemade) == :gold
+}
+
+// The twin gives the first mold's shape. All four have par 4, and one line packs them all.
+table Sample | shape_number: Int | corner_1: Length | corner_4: Length | across: Shift {
+  first      | 0                 | 60               | 88               | 8
+  twin       | 0                 | 60               | 87               | 8
+  taller     | 1                 | 61               | 88               | 8
+  shifted    | 2                 | 60               | 88               | 7
+}
+
+fn Sample.mold(self) -> Mold {
+  Mold { lengths: [@corner_1, 34, 50, @corner_4, 44, 88, 50, 34], across: @across }
+}
+
+type Step = reshape(Sample) | win(Medal) | lose | reload
+
+fn run_with(edit saved: Progress, fourth: Fence?, fifth: Fence?) {
+  saved.lines[Kind.homemade.name] = Line { stations: [down(20), down(55), down(45), fourth, fifth] }
+  saved.award(:homemade, finished(saved, :homemade))
+}
+
+test "each homemade shape shows the best star that it has earned, and no other's" (
+  steps: [Step; 12],
+) {
+  set_time_limit(120s)
+  var saved = Progress {}, present = Sample.first, best: [Medal?; 3] = [none; 3]
+  for step in steps {
+    match step {
+      :reshape(sample) => {
+        saved.remold(sample.mold())
+        present = sample
+      }
+      :win(medal) => {
+        run_with(edit saved, up(20), if medal == :silver { up(20) } else { none })
+        if best[present.shape_number] != :gold { best[present.shape_number] = medal }
+      }
+      :lose => run_with(edit saved, none, none)
+      :reload => saved = json.decode_saved<Progress>(json.encode(saved))
+    }
+
+    expect saved.own_mold == present.mold() and saved.medal(:homemade) == best[present.shape_number]
+  }
 }
