@@ -13,10 +13,6 @@ It's written in Stet, whose pages are experimental. It has been tried only in Ch
     stet prove          # proves the claims
     stet test           # runs the tests, for which it needs Chromium
 
-## Questions for the owner
-
-- **Should a mold get its star back when it returns to the shape that earned it?** Today a new shape takes the star at once, with no warning and no Undo, and it has to be won again.
-
 ## The rules, and how they're kept
 
 The proofs hold for any shape and any fences, in whole degrees. They're about the answers that the rules give, and don't rule out a panic in place of an answer. None says what the page shows.
@@ -48,8 +44,13 @@ The proofs hold for any shape and any fences, in whole degrees. They're about th
 
 **A star is earned.**
 - Proved: a batch earns a star just when it has filled the box, with the shape and the fences that are saved for that chocolate. It earns gold just when no fewer fences could do it, and never turns gold to silver. The other stars, all the fences and the mold are left alone.
-- Proved: a newcomer has no stars, and remolding takes away that chocolate's star just when its shape changes, and takes nothing else.
+- Proved: a newcomer has no stars.
 - Only tested: that the page asks for the star when a batch ends, and saves and shows it. Stars that are already in the browser's storage are taken on trust.
+
+**A homemade star belongs to the shape that earned it.** Two molds that give one shape share it.
+- Proved: no change to the player's progress loses a shape's star, or turns it from gold to silver. Reshaping changes only the mold, and Your own then has the star of its new shape, or none. A batch changes no other shape's star.
+- Proved: the one homemade star that an earlier page saved goes to the mold that's saved with it, and to no other shape.
+- Only tested: that the stars outlast a reload and are the same in every tab, and that an earlier page's save is read.
 
 Everything else is only tested: reading the fences off their stations in order, the controls, saving, the words and figures on the page, and the motion between the rules' answers, in which no piece cuts through a blade. The drawings are checked at chosen pixels. The limits on a saved fence or mold are checked at run time, as it's read.
 

@@ -23,7 +23,7 @@ const awkward_start: Angle = 70
 // In the floor's units a second.
 const batch_speed = 310.0
 
-live saved = storage.slot(storage_key, progress.first_visit())
+live saved = storage.slot(storage_key, progress.first_visit(), from_text: progress.read)
 
 pub var kind = @saved.value.last_kind
 

@@ -13,6 +13,8 @@ fn finished(saved: Progress, kind: Kind) -> Batch {
   counted
 }
 
+fn star_count(saved: Progress) -> Int { saved.medals.size + saved.own_medals.size }
+
 fn at_par(kind: Kind) -> Progress {
   var built = Line {}, saved = Progress {}
   best =
@@ -26,16 +28,16 @@ test "a full box at par earns gold for that chocolate alone, once its last piece
   kind = Kind.all[each(0..Kind.all.size)]
   var saved = at_par(kind)
   saved.award(kind, dropped(saved, kind))
-  expect saved.medals.size == 0
+  expect star_count(saved) == 0
   saved.award(kind, finished(saved, kind))
-  expect saved.medal(kind) == :gold and saved.medals.size == 1
+  expect saved.medal(kind) == :gold and star_count(saved) == 1
 }
 
 test "one chocolate's full box earns nothing for another with the same fences" {
   var saved = at_par(:cordial)
   saved.lines[Kind.drop.name] = saved.line(:cordial)
   saved.award(:drop, finished(saved, :cordial))
-  expect saved.medals.size == 0
+  expect star_count(saved) == 0
 }
 
 test "a full box earns nothing once its fences or its mold have changed" {
@@ -48,7 +50,7 @@ test "a full box earns nothing once its fences or its mold have changed" {
   }
 
   saved.award(:homemade, full)
-  expect full.filled_the_box() and saved.medals.size == 0
+  expect full.filled_the_box() and star_count(saved) == 0
 }
 
 test "a spoke that moves too little to change the outline keeps the star" {
@@ -97,9 +99,21 @@ test "each homemade shape shows the best star that it has earned, and no other's
         if best[present.shape_number] != :gold { best[present.shape_number] = medal }
       }
       :lose => run_with(edit saved, none, none)
-      :reload => saved = json.decode_saved<Progress>(json.encode(saved))
+      :reload => saved = read(json.encode(saved)) else panic("what was saved can be read")
     }
 
     expect saved.own_mold == present.mold() and saved.medal(:homemade) == best[present.shape_number]
   }
+}
+
+test "an earlier page's homemade star goes to the mold that's saved with it, and to no other" {
+  medal = each(Medal.silver, Medal.gold)
+  text = `{"medals":{"homemade":"MEDAL","cat":"silver"},"own_mold":{"across":7}}`
+  var saved = read(text.replace("MEDAL", medal.name)) else panic("it can be read")
+  expect saved.medal(:homemade) == medal and saved.medal(:cat) == :silver
+  saved.remold(Sample.first.mold())
+  saved = read(json.encode(saved)) else panic("it can be read")
+  expect saved.medal(:homemade) is none and star_count(saved) == 2
+  saved.remold(Sample.shifted.mold())
+  expect saved.medal(:homemade) == medal
 }

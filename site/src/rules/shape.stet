@@ -1,4 +1,5 @@
 // A chocolate as it looks from above when it faces forward, with y pointing down.
+import json { Json }
 import ./angle { Angle }
 
 pub type Coordinate = Int where -100 <= it <= 100
@@ -11,6 +12,7 @@ pub data Corner { x: Coordinate, y: Coordinate, radius: Radius }
 
 // The outline runs clockwise around the corners, straight from each circle to the next.
 pub data Shape { corners: List<Corner>, balance: Point } where corners.size > 0
+Shape is Json
 
 // Reaches are whole millionths of a unit, so that comparing two is exact.
 pub const precision = 1_000_000

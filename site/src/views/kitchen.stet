@@ -20,7 +20,7 @@ fn pulled_by(take shown: Mold, drags: Map<Int, Drag>) -> Mold {
 }
 
 pub view Kitchen(on.close) {
-  // Each pointer's drag. It isn't saved until it's let go, so taking it back costs no star.
+  // Each pointer's drag. It isn't saved until it's let go, so it can be taken back.
   var drags = Map<Int, Drag>()
   live shown = pulled_by(game.own_mold, @drags)
   live piece = Piece(@shown.shape())
