@@ -5,7 +5,7 @@ A puzzle in a web page. Chocolates drop onto a belt any way around, and the box 
 - Press a **+** on the belt to add a fence, and drag it to turn it. The controls under the belt do the same from the keyboard.
 - Read **the braid**. It shows the 360 starting angles merging at each fence, with the stubborn exception in red. You want one rope, in the green band.
 - **Run a batch.** A full box earns a silver star, or gold with the fewest fences. There are hints.
-- There are eight chocolates, and a ninth that you mold yourself. The browser keeps your fences and stars.
+- There are eight chocolates, and a ninth that you mold yourself. The browser keeps your fences and stars. Each homemade shape keeps its own star, and **Back to my starred shape**, in the kitchen, restores the mold that last filled the box.
 
 It's written in Stet, whose pages are experimental. It has been tried only in Chromium.
 
@@ -49,8 +49,9 @@ The proofs hold for any shape and any fences, in whole degrees. They're about th
 
 **A homemade star belongs to the shape that earned it.** Two molds that give one shape share it.
 - Proved: no change to the player's progress loses a shape's star, or turns it from gold to silver. Reshaping changes only the mold, and Your own then has the star of its new shape, or none. A batch changes no other shape's star.
-- Proved: the one homemade star that an earlier page saved goes to the mold that's saved with it, and to no other shape.
-- Only tested: that the stars outlast a reload and are the same in every tab, and that an earlier page's save is read.
+- Proved: a homemade mold that earns a star becomes the starred one, even if its shape had as good a star already. Going back restores that mold, unless it gives the present shape, and changes nothing else.
+- Proved: the one homemade star that an earlier page saved goes to the mold that's saved with it, and to no other shape. That mold becomes the starred one.
+- Only tested: that the stars outlast a reload and are the same in every tab, that an earlier page's save is read, and when the button is disabled.
 
 Everything else is only tested: reading the fences off their stations in order, the controls, saving, the words and figures on the page, and the motion between the rules' answers, in which no piece cuts through a blade. The drawings are checked at chosen pixels. The limits on a saved fence or mold are checked at run time, as it's read.
 

@@ -84,7 +84,7 @@ dialog { background: var(--panel) }
 .help strong { color: var(--gold) }
 .kitchen { width: min(700px, 100vw - 24px); max-width: none }
 .kitchen footer { align-items: center }
-.kitchen footer p { flex: 1; color: var(--gold) }
+.kitchen footer p { flex: 1 1 240px; color: var(--gold) }
 .counter { display: flex; flex-wrap: wrap; align-items: center; justify-content: center; gap: 20px; margin-top: 14px }
 #worktop { width: min(330px, 66vw); aspect-ratio: 1; cursor: grab; touch-action: none }
 .sliders { display: grid; flex: 1 1 240px; grid-template-columns: repeat(2, minmax(0, 1fr)); gap: 8px 16px }

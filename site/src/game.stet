@@ -34,6 +34,7 @@ pub var followed: Angle? = none
 pub var current_run: Run? = none
 
 pub live own_mold = @saved.value.own_mold
+pub live can_go_back = @saved.value.way_back() is not none
 pub live piece = Piece(@kind.shape(own_mold: @own_mold))
 pub live pocket = ride.pocket(@piece)
 pub live par = solver.par(@piece)
@@ -75,6 +76,8 @@ pub fn set_fence(station: Station, to: Fence?) {
 pub fn reshape(handle: Handle, point: Vector) {
   @saved.change(it => it.remold(handles.pulled(it.own_mold, handle, point)))
 }
+
+pub fn go_back_to_starred() { @saved.change(it => it.go_back()) }
 
 pub fn clear_belt() { replace_line(@kind, Line {}, "Cleared") }
 

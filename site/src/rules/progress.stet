@@ -23,6 +23,9 @@ pub type Progress {
 
   // A homemade star belongs to a shape, and two molds can round to one shape.
   own_medals: Map<Shape, Medal> = Map(),
+
+  // The mold that most recently filled the box.
+  starred_mold: Mold? = none,
 }
   // Whatever the player does, no homemade shape's star is lost or turns from gold to silver.
   claim every method {
@@ -41,7 +44,7 @@ pub Progress is Json
 // fix.
 pub fn first_visit() -> Progress {
   claim every kind: Kind { result.medal(kind) is none }
-  claim result.own_medals.is_empty()
+  claim result.own_medals.is_empty() and result.starred_mold is none
 
   var lines = Map<Text, Line>()
   lines[Kind.cordial.name] = Line { stations: [none, fence.usual, none, none, none] }
@@ -58,10 +61,9 @@ pub fn read(text: Str) -> Progress? {
 // Earlier pages kept one homemade star among the factory's, for the mold that's saved with it.
 fn Progress.adopt_earlier_star(edit self) {
   spec earlier = (old @medals).get(Kind.homemade.name)
-  claim if earlier is none { identical(self, old self) }
+  claim if earlier is none { identical(self, old self) } else { @starred_mold == @own_mold }
   claim worth(@medal(:homemade)) == max(worth(earlier), worth(old @medal(:homemade)))
-  claim @keeps_other_stars(old self, :homemade)
-  claim identical(self, Progress { ..old self, medals: @medals, own_medals: @own_medals })
+  claim @changes_only_the_star(old self, :homemade)
 
   // It's moved, so that the next shape can't inherit it.
   claim not @medals.has(Kind.homemade.name)
@@ -96,8 +98,11 @@ pub fn Progress.award(edit self, kind: Kind, counted: Batch) {
   claim if @medal(kind) != old @medal(kind) { ride.packs_all(counted.piece, @line(kind).fences()) }
 
   // The other chocolates' and shapes' stars, all the fences and the mold are left alone.
-  claim @keeps_other_stars(old self, kind)
-  claim identical(self, Progress { ..old self, medals: @medals, own_medals: @own_medals })
+  claim @changes_only_the_star(old self, kind)
+
+  // A mold that fills the box becomes the starred one, even if its star is no better.
+  claim @starred_mold
+    == if is_earned and kind == :homemade { some(@own_mold) } else { old @starred_mold }
 
   if not counted.filled_the_box() { return }
   if counted.piece.shape != kind.shape(own_mold: @own_mold) { return }
@@ -106,6 +111,7 @@ pub fn Progress.award(edit self, kind: Kind, counted: Batch) {
 }
 
 fn Progress.give(edit self, kind: Kind, medal: Medal) {
+  if kind == :homemade { @starred_mold = @own_mold }
   if @medal(kind) == :gold { return }
   if kind == :homemade {
     @own_medals[@own_mold.shape()] = medal
@@ -114,9 +120,15 @@ fn Progress.give(edit self, kind: Kind, medal: Medal) {
   }
 }
 
-// Whether every star is as it was, apart from that of the shape which this kind has now.
-spec fn Progress.keeps_other_stars(self, before: Progress, kind: Kind) -> Bool {
-  (every other: Kind { other == kind or @medal(other) == before.medal(other) })
+// Whether all is as it was, apart from the star of this kind's present shape and the starred mold.
+spec fn Progress.changes_only_the_star(self, before: Progress, kind: Kind) -> Bool {
+  identical(self, Progress {
+    ..before,
+    medals: @medals,
+    own_medals: @own_medals,
+    starred_mold: @starred_mold,
+  })
+    and (every other: Kind { other == kind or @medal(other) == before.medal(other) })
     and (every outline: Shape {
       (kind == :homemade and outline == @own_mold.shape())
         or @own_medals.get(outline) == before.own_medals.get(outline)
@@ -130,4 +142,20 @@ pub fn Progress.remold(edit self, changed: Mold) {
   claim @medal(:homemade) == (old @own_medals).get(changed.shape())
 
   @own_mold = changed
+}
+
+// The starred mold, unless there's none or it gives the present shape.
+pub fn Progress.way_back(self) -> Mold? {
+  starred = try @starred_mold
+  if starred.shape() == @own_mold.shape() { none } else { starred }
+}
+
+pub fn Progress.go_back(edit self) {
+  claim identical(self, Progress { ..old self, own_mold: @own_mold })
+  claim @own_mold == match @starred_mold {
+    some(starred) if starred.shape() != (old @own_mold).shape() => starred
+    else => old @own_mold
+  }
+
+  if @way_back() is some(starred) { @remold(starred) }
 }

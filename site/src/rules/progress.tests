@@ -76,7 +76,7 @@ fn Sample.mold(self) -> Mold {
   Mold { lengths: [@corner_1, 34, 50, @corner_4, 44, 88, 50, 34], across: @across }
 }
 
-type Step = reshape(Sample) | win(Medal) | lose | reload
+type Step = reshape(Sample) | win(Medal) | lose | go_back | reload
 
 fn run_with(edit saved: Progress, fourth: Fence?, fifth: Fence?) {
   saved.lines[Kind.homemade.name] = Line { stations: [down(20), down(55), down(45), fourth, fifth] }
@@ -88,6 +88,7 @@ test "each homemade shape shows the best star that it has earned, and no other's
 ) {
   set_time_limit(120s)
   var saved = Progress {}, present = Sample.first, best: [Medal?; 3] = [none; 3]
+  var last_winner: Sample? = none
   for step in steps {
     match step {
       :reshape(sample) => {
@@ -97,12 +98,21 @@ test "each homemade shape shows the best star that it has earned, and no other's
       :win(medal) => {
         run_with(edit saved, up(20), if medal == :silver { up(20) } else { none })
         if best[present.shape_number] != :gold { best[present.shape_number] = medal }
+        last_winner = present
       }
       :lose => run_with(edit saved, none, none)
+      :go_back => {
+        saved.go_back()
+        if last_winner is some(winner) and winner.shape_number != present.shape_number {
+          present = winner
+        }
+      }
       :reload => saved = read(json.encode(saved)) else panic("what was saved can be read")
     }
 
     expect saved.own_mold == present.mold() and saved.medal(:homemade) == best[present.shape_number]
+    elsewhere = if last_winner?.shape_number == present.shape_number { none } else { last_winner }
+    expect saved.way_back() == elsewhere.map(winner => winner.mold())
   }
 }
 
@@ -114,6 +124,6 @@ test "an earlier page's homemade star goes to the mold that's saved with it, and
   saved.remold(Sample.first.mold())
   saved = read(json.encode(saved)) else panic("it can be read")
   expect saved.medal(:homemade) is none and star_count(saved) == 2
-  saved.remold(Sample.shifted.mold())
-  expect saved.medal(:homemade) == medal
+  saved.go_back()
+  expect saved.own_mold == Sample.shifted.mold() and saved.medal(:homemade) == medal
 }

@@ -39,6 +39,9 @@ pub view Kitchen(on.close) {
       <p role="status">
         "It has {words.side_count(@piece)}. {words.prospects(solver.par(@piece))}"
       </p>
+      <button disabled={not game.can_go_back} on.click={game.go_back_to_starred()}>
+        "Back to my starred shape"
+      </button>
       <button class="primary" on.click={on.close()}>"Done"</button>
     </footer>
   </dialog.Dialog>

@@ -1,7 +1,9 @@
-import test_tabs { BrowserTab, css, wait }
-import ../playing { add_fence, color, counts, open_game, run_whole_batch }
+import test_tabs { BrowserTab, css, open_tab, wait }
+import ../playing { add_fence, color, counts, fences, open_game, run_whole_batch }
 
 with test_tabs
+
+const back = "Back to my starred shape"
 
 fn open_kitchen() -> BrowserTab {
   tab = open_game(title: "Your own")
@@ -95,7 +97,67 @@ test "a star comes back with its shape, with no batch run" {
   tab.type("Corner 1", "60")
   expect star(tab) == "Gold star" and counts(tab) == [0, 0, 12]
   tab.type("Corner 4", "87")
+  expect star(tab) == "Gold star" and tab.is_disabled(back)
+}
+
+test "a newcomer has no starred shape to go back to" {
+  tab = open_kitchen()
+  expect tab.is_disabled(back)
+  tab.type("Corner 1", "61")
+  expect tab.is_disabled(back)
+}
+
+test "the starred shape is the last to fill the box, and going back to it leaves the fences" {
+  set_time_limit(120s)
+  tab = open_golden_kitchen()
+  tab.type("Corner 1", "61")
+  tab.click("Done")
+  add_fence(tab, 5, -20)
+  run_whole_batch(tab)
+  expect star(tab) == "Silver star"
+  tab.click("Reshape it")
+  tab.type("Corner 1", "60")
   expect star(tab) == "Gold star"
+  tab.reload()
+  tab.click("Run a batch of 12")
+  tab.click("Reshape it")
+  expect tab.is_visible("Skip to the end")
+  tab.click(back)
+  expect tab.value("Corner 1") == "61" and star(tab) == "Silver star" and tab.is_disabled(back)
+  expect fences(tab) == ["20° down", "55° down", "45° down", "20° up", "20° up"]
+  expect not tab.is_visible("Skip to the end")
+
+  // The keyboard still works, though the button that had the focus is disabled.
+  tab.press("escape")
+  expect tab.count(css(".kitchen")) == 0
+}
+
+// This is what the page saved after gold on the first mold, before each shape had its own star.
+const earlier_save = `{"last_kind":"homemade","lines":{"cordial":{"stations":[null,{"steer":"down","slant":45},null,null,null]},"homemade":{"stations":[{"steer":"down","slant":20},{"steer":"down","slant":55},{"steer":"down","slant":45},{"steer":"up","slant":20},null]}},"medals":{"homemade":"gold"},"own_mold":{"lengths":[60,34,50,88,44,88,50,34],"across":8,"down":8}}`
+
+test "a star that an earlier page saved makes its mold the starred shape" {
+  set_time_limit(120s)
+  tab = open_game()
+  tab.store(:local, "every-chocolate", earlier_save)
+  tab.reload()
+  expect star(tab) == "Gold star" and fences(tab) == ["20° down", "55° down", "45° down", "20° up"]
+  tab.click("Reshape it")
+  tab.type("Balance across", "-5")
+  expect star(tab) is none
+  tab.click(back)
+  expect ["Balance across", "Balance down"].map(name => tab.value(name)) == ["8", "8"]
+  expect star(tab) == "Gold star"
+}
+
+test "two tabs show the same star, and either can go back to it" {
+  set_time_limit(120s)
+  tabs = [open_golden_kitchen(), open_tab("/")]
+  tabs[1].set_frame_rate(4)
+  tabs[1].click("Reshape it")
+  tabs[0].type("Corner 1", "61")
+  expect tabs.all(tab => star(tab) is none)
+  tabs[1].click(back)
+  expect tabs.all(tab => star(tab) == "Gold star" and tab.value("Corner 1") == "60")
 }
 
 // This kite's sides face 50, 122, 222 and 326 degrees, so the nearest to level is 32 degrees out.
