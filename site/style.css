@@ -84,10 +84,13 @@ dialog { background: var(--panel) }
 .help strong { color: var(--gold) }
 .kitchen { width: min(700px, 100vw - 24px); max-width: none }
 .kitchen footer { align-items: center }
-.kitchen footer p { flex: 1 1 240px; color: var(--gold) }
+.kitchen footer p { flex: 1 1 240px; align-content: center; min-height: 2lh; color: var(--gold) }
 .counter { display: flex; flex-wrap: wrap; align-items: center; justify-content: center; gap: 20px; margin-top: 14px }
 #worktop { width: min(330px, 66vw); aspect-ratio: 1; cursor: grab; touch-action: none }
-.sliders { display: grid; flex: 1 1 240px; grid-template-columns: repeat(2, minmax(0, 1fr)); gap: 8px 16px }
+.sliders { display: grid; flex: 1 1 240px; grid-template-columns: repeat(2, minmax(0, 1fr)); gap: 4px 16px }
+.sliders label { grid-template-columns: 1fr auto; column-gap: 4px; white-space: nowrap }
+.sliders input { grid-column: 1 / -1 }
+.reading { color: var(--gold); font-variant-numeric: tabular-nums }
 
 /* The belt, its controls and the braid line up, so these columns match scene/floor.stet. */
 .bench {

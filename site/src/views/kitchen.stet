@@ -111,6 +111,15 @@ view Sliders(shown: Mold) {
 
 view Slider(name: Str, low: Int, high: Int, now: Int, on.slide: F64) {
   <label>
-    {name}<input type="range" min={low} max={high} value={now} on.input={on.slide(F64(value))}/>
+    {name}
+    <span class="reading" aria-hidden="true">"{now}"</span>
+    <input
+      type="range"
+      aria-label={name}
+      min={low}
+      max={high}
+      value={now}
+      on.input={on.slide(F64(value))}
+    />
   </label>
 }

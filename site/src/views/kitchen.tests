@@ -65,6 +65,17 @@ test "corners and the balance point can be dragged, but only so far" {
     == ["70", "-24", "5"]
 }
 
+test "each slider shows its number, and follows a slide or a drag" {
+  set_time_limit(120s)
+  tab = open_kitchen()
+  expect tab.texts(css(".reading")).join(" ") == "60 34 50 88 44 88 50 34 8 8"
+  tab.type("Balance across", "-5")
+  point(tab, 50.0, 0.0)
+  tab.pointer_down()
+  point(tab, 70.0, 0.0)
+  expect tab.texts(css(".reading")).join(" ") == "60 34 70 88 44 88 50 34 -5 8"
+}
+
 test "a symmetrical chocolate can't be packed, and the page says so" {
   set_time_limit(120s)
   tab = open_kitchen()
