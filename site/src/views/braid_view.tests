@@ -3,6 +3,9 @@ import ../playing { add_fence, color, open_game }
 
 with test_tabs
 
+const green = "#7fdcb4"
+const bare = "#000000"
+
 // From the wedge's balance point, its corners lie at 15.8, 144.5 and 241.7 degrees. So its base (A)
 // catches 129 angles, its back (B) 97 and its slope (C) 134.
 test "the thinnest rejected strand is named, and is the only red one" {
@@ -47,6 +50,18 @@ test "one rope that faces the wrong way isn't called an exception" {
   for number, slant in [20, 45, 60] { add_fence(tab, number + 1, slant) }
   expect tab.texts(css(".exception"))
     == ["All alike, but not facing forward. Every piece arrives 136° off."]
+}
+
+test "a rope that misses the box's heading ends clear of the green, and one that's packed ends on it" {
+  set_time_limit(120s)
+  tab = open_game(title: "Shell")
+  for number, slant in [20, 75, 30, 25] { add_fence(tab, number + 1, slant) }
+  expect tab.name_of(css("#braid")).ends_with("then 1. 0 of 360 packed.")
+  expect color(tab, "#braid", 1000.0, 150.0) == green
+  expect [147.0, 153.0].all(y => color(tab, "#braid", 1000.0, y) == bare)
+  add_fence(tab, 5, -20)
+  expect tab.name_of(css("#braid")).ends_with("then 1. 360 of 360 packed.")
+  expect color(tab, "#braid", 1079.5, 150.0) == green
 }
 
 test "the belt shows the trial piece at its angle, and holds it still for reduced motion" {
