@@ -1,6 +1,7 @@
 import ../rules/assortment { Kind }
 import ../rules/fence { Fence }
-import ../rules/samples { down, up }
+import ../rules/mold { Mold }
+import ../rules/samples { down, random_mold, up }
 
 fn labels_for(piece: Piece, built: Line) -> List<Text> {
   ends_of(piece, plait.crossings(built, braid.strands(piece, built.fences()))).map(end => end.text)
@@ -23,4 +24,36 @@ test "the Shell's near miss says how far off it is, and a fifth fence packs it" 
   expect labels_for(shell, built).sorted() == ["360 rejected, 22° off", "The box wants this"]
   built.stations[4] = up(20)
   expect labels_for(shell, built) == ["360 angles packed"]
+}
+
+test "a rope can miss by one degree, and its label says so" {
+  piece = Piece(Mold { lengths: [90, 44, 78, 87, 65, 40, 58, 38], across: -15, down: 15 }.shape())
+  texts = [up(45), down(45)].flat_map(only => labels_for(piece, Line {
+    stations: [only, none, none, none, none],
+  }))
+
+  expect texts.any(text => text.ends_with(" rejected, 1° off"))
+}
+
+test "every rejected rope's label says how far its pieces are from the box's heading" (
+  seed: u32,
+  built: Line,
+) {
+  if built.fences().is_empty() { return }
+  piece = Piece(random_mold(seed).shape())
+  pocket = ride.pocket(piece)
+  var counts = Map<Angle, Int>()
+  for start in 0..360 {
+    counts.get_or_insert(ride.arrival(piece, built.fences(), start), 0) += 1
+  }
+
+  texts = labels_for(piece, built)
+  for heading, count in counts {
+    apart = (Int(heading) - pocket).abs()
+    if apart > 0 {
+      expect texts.has("{count} rejected, {min(apart, 360 - apart)}° off")
+    }
+  }
+
+  expect texts.size == counts.size + (if counts.has(pocket) { 0 } else { 1 })
 }

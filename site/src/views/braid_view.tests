@@ -64,6 +64,21 @@ test "a rope that misses the box's heading ends clear of the green, and one that
   expect color(tab, "#braid", 1079.5, 150.0) == green
 }
 
+// The Cordial's one rope runs along the top, at 180 degrees off, and has the longest label of any.
+test "only the box's own heading is marked, and nothing runs off the braid's right edge" {
+  set_time_limit(120s)
+  tab = open_game()
+  add_fence(tab, 1, 45)
+  for degrees in -40..=40 {
+    // A line as thin as can be seen still brushes the next degree or two.
+    if 1 <= degrees.abs() <= 2 { continue }
+    expect color(tab, "#braid", 700.0, plait.row(degrees))
+      == if degrees == 0 { green } else { bare }
+  }
+
+  for y in 12..=28 { expect color(tab, "#braid", 1277.0, F64(y)) == bare }
+}
+
 test "the belt shows the trial piece at its angle, and holds it still for reduced motion" {
   set_time_limit(120s)
   tab = open_game(title: "Wedge")
