@@ -3,7 +3,7 @@
 A puzzle in a web page. Chocolates drop onto a belt any way around, and the box takes them only one way. You have no sensors, just up to five slanted fences.
 
 - Press a **+** on the belt to add a fence, and drag it to turn it. The controls under the belt do the same from the keyboard.
-- Read **the braid**. It shows the 360 starting angles merging at each fence, with the stubborn exception in red. You want one rope, in the green band.
+- Read **the braid**. It shows the 360 starting angles merging at each fence, with the stubborn exception in red. You want one rope, and it must end exactly on the green line. A rejected rope's label says how many degrees off it is.
 - **Run a batch.** A full box earns a silver star, or gold with the fewest fences. There are hints.
 - There are eight chocolates, and a ninth that you mold yourself. The browser keeps your fences and stars. Each homemade shape keeps its own star, and **Back to my starred shape**, in the kitchen, restores the mold that last filled the box.
 
@@ -35,7 +35,7 @@ The proofs hold for any shape and any fences, in whole degrees. They're about th
 **The braid tells the truth.**
 - Proved: each starting angle is in exactly one strand, and rides as that strand says. Angles with the same ride share a strand. The stubborn exception is the thinnest rejected strand, and there's one whenever any strand is rejected.
 - Proved: at every fence each strand is in exactly one rope, and leaves as that rope says. A rope counts its strands' angles, the counts make 360, and strands that have merged never part.
-- Only tested: putting each fence's ropes under that fence, the total of packed angles, and the angle that a strand is said to be "around".
+- Only tested: putting each fence's ropes under that fence, the total of packed angles, the angle that a strand is said to be "around", the green line, and the labels at the ropes' ends, which give each miss and keep clear of each other and of the edges.
 
 **Par is the fewest fences that pack every angle.**
 - Proved: some line of that many fences packs all 360, and no shorter one does. There's no par just when no line of up to five would do it.

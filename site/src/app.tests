@@ -15,6 +15,7 @@ test "the help opens and closes" {
   tab = open_tab("/")
   tab.click("How it works")
   expect tab.has_text(role(:dialog), "balance point")
+  expect tab.has_text(role(:dialog), "it must end exactly on the green line.")
   tab.click("Back to the belt")
   expect tab.count(role(:dialog)) == 0
 }

@@ -1,5 +1,5 @@
 // How the page names things.
-import ./rules/angle
+import ./rules/angle { Angle }
 import ./rules/braid { Strand }
 import ./rules/fence { Fence }
 import ./rules/piece { Piece, Side }
@@ -27,9 +27,10 @@ pub fn story(piece: Piece, strand: Strand) -> Text {
 
 // How far a strand's pieces are from fitting their pockets.
 pub fn error(piece: Piece, strand: Strand) -> Text {
-  heading = strand.passages.last()?.heading else strand.middle()
-  degrees(angle.signed(heading - ride.pocket(piece)).abs())
+  miss(strand.passages.last()?.heading else strand.middle(), ride.pocket(piece))
 }
+
+pub fn miss(heading: Angle, pocket: Angle) -> Text { degrees(angle.signed(heading - pocket).abs()) }
 
 // The braid, for someone who can't see it.
 pub fn merging(strands: [Strand]) -> Text {

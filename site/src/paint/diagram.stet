@@ -19,6 +19,8 @@ const dyes: List<Text> = [
 
 const degrees_per_thread = 6
 const slice_width = 3.0
+const label_left = floor.belt_end + 39.0
+const label_room = floor.width - label_left - 8.0
 
 pub type Diagram {
   sprite: Sprite,
@@ -46,6 +48,7 @@ pub fn Diagram.paint(self, pen: Pen, trial_start: Angle) {
   gathered = @crossings.first()?.end() else floor.belt_end
   @paint_threads(pen, gathered)
   @paint_ropes(pen, gathered)
+  @paint_goal(pen, gathered)
   @paint_trial(pen, trial_start)
   for crossing in @crossings {
     for rope in crossing.ropes { @paint_knot(pen, crossing.knot(rope), rope) }
@@ -61,8 +64,6 @@ fn Diagram.paint_token(self, pen: Pen, position: Vector, heading: Int, rim: Str)
 }
 
 fn Diagram.paint_axis(self, pen: Pen) {
-  goal = plait.row_of(ride.pocket(@piece))
-  ink.slab(pen, at(0.0, goal - 19.0), at(floor.width, 38.0), "#2f3229")
   for degrees in -180..=180 by 90 {
     y = plait.row(degrees)
     ink.stroke(pen, [at(plait.left, y), at(floor.belt_end, y)], "#43302a", 1.0)
@@ -81,6 +82,13 @@ fn Diagram.paint_threads(self, pen: Pen, end: F64) {
       ink.stroke(pen, plait.thread(@crossings, number, start, end), color, 1.6)
     }
   }
+}
+
+// The one heading that the box takes. The threads beside it are dimmed, or it would pass for one.
+fn Diagram.paint_goal(self, pen: Pen, threads_end: F64) {
+  y = plait.row_of(ride.pocket(@piece))
+  ink.slab(pen, at(plait.left, y - 6.0), at(threads_end - plait.left, 12.0), "rgb(43 26 21 / 0.7)")
+  ink.stroke(pen, [at(plait.left, y), at(floor.belt_end, y)], ink.mint, 1.6)
 }
 
 // Each thin slice is painted from back to front, so that strands pass over and under each other.
@@ -123,8 +131,19 @@ fn ends_of(piece: Piece, crossings: [Crossing]) -> List<End> {
   ropes: List<Rope> = crossings.last()?.ropes else []
   var found = ropes.map(rope => {
     heading = rope.passage.heading
-    (fate, color) = if heading == pocket { ("packed", ink.mint) } else { ("rejected", "#ffa9b9") }
-    End { heading, text: "{rope.angle_count.with_noun("angle", "angles")} {fate}", color }
+    if heading == pocket {
+      End {
+        heading,
+        text: "{rope.angle_count.with_noun("angle", "angles")} packed",
+        color: ink.mint,
+      }
+    } else {
+      End {
+        heading,
+        text: "{rope.angle_count} rejected, {words.miss(heading, pocket)} off",
+        color: "#ffa9b9",
+      }
+    }
   })
 
   if found.all(end => end.heading != pocket) {
@@ -134,11 +153,17 @@ fn ends_of(piece: Piece, crossings: [Crossing]) -> List<End> {
   found.sorted_by(end => angle.signed(end.heading))
 }
 
+// The end that has the box's heading stays on the green line, if the others have room to make way.
+fn rows_of(ends: [End], pocket: Angle) -> List<F64> {
+  goal = ends.find_where(end => end.heading == pocket) else panic("the box's heading has an end")
+  plait.spread(ends.map(end => plait.row_of(end.heading)), goal)
+}
+
 fn Diagram.paint_ends(self, pen: Pen) {
   ends = ends_of(@piece, @crossings)
-  for number, y in plait.spread(ends.map(end => plait.row_of(end.heading))) {
+  for number, y in rows_of(ends, ride.pocket(@piece)) {
     End { heading, text, color } = ends[number]
     @paint_token(pen, at(floor.belt_end + 14.0, y), heading, color)
-    ink.label(pen, text, at(floor.belt_end + 39.0, y), color, size: 16, align: :left)
+    ink.label(pen, text, at(label_left, y), color, size: 16, align: :left, room: label_room)
   }
 }

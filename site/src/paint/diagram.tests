@@ -12,9 +12,13 @@ fn labels(only: Fence?) -> List<Text> {
 }
 
 test "each rope's end is labeled with its count and its fate, from the top down" {
-  expect labels(up(45)) == ["97 angles rejected", "129 angles packed", "134 angles rejected"]
-  expect labels(down(45))
-    == ["129 angles rejected", "134 angles rejected", "The box wants this", "97 angles rejected"]
+  expect labels(up(45)) == ["97 rejected, 90° off", "129 angles packed", "134 rejected, 144° off"]
+  expect labels(down(45)) == [
+    "129 rejected, 180° off",
+    "134 rejected, 36° off",
+    "The box wants this",
+    "97 rejected, 90° off",
+  ]
   expect labels(none) == ["The box wants this"]
 }
 
@@ -56,4 +60,24 @@ test "every rejected rope's label says how far its pieces are from the box's hea
   }
 
   expect texts.size == counts.size + (if counts.has(pocket) { 0 } else { 1 })
+}
+
+fn expect_labels_to_fit(own_mold: Mold, built: Line) {
+  piece = Piece(own_mold.shape())
+  ends = ends_of(piece, plait.crossings(built, braid.strands(piece, built.fences())))
+  rows = rows_of(ends, ride.pocket(piece))
+
+  // The text is 16 high, and its token 33.
+  expect rows.all(y => 16.5 <= y <= plait.height - 16.5)
+  for number in 1..rows.size { expect rows[number] - rows[number - 1] > 27.0 }
+}
+
+test "the labels keep clear of each other and of the edges" (seed: u32, built: Line) {
+  expect_labels_to_fit(random_mold(seed), built)
+}
+
+test "so do those of a mold with eight sides, which is as many as it has corners" {
+  octagon = Mold { lengths: [87, 85, 86, 84, 87, 81, 80, 84], across: 3, down: 0 }
+  expect Piece(octagon.shape()).sides().size == 8
+  expect_labels_to_fit(octagon, Line { stations: [each(up(45), down(45)), none, none, none, none] })
 }

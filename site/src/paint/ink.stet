@@ -58,6 +58,7 @@ pub fn slab(pen: Pen, corner: Vector, size: Vector, color: Str, rounding: F64 = 
   pen.fill()
 }
 
+// Text that's wider than its `room` is squeezed to fit, since fonts differ from device to device.
 pub fn label(
   pen: Pen,
   text: Str,
@@ -65,9 +66,10 @@ pub fn label(
   color: Str,
   size: Int = 15,
   align: CanvasTextAlign = :center,
+  room: F64? = none,
 ) {
   pen.font = "600 {size}px system-ui, sans-serif"
   pen.text_align = align
   pen.fill_style = color
-  pen.fill_text(text, place.x, place.y)
+  pen.fill_text(text, place.x, place.y, max_width: room)
 }

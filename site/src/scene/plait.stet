@@ -73,8 +73,14 @@ pub fn thread(all: [Crossing], strand: Int, start: Angle, end: F64) -> List<Vect
   })
 }
 
-// Moves rows apart where their labels would overlap. They're given from the top down.
-pub fn spread(take rows: List<F64>) -> List<F64> {
+// Moves rows apart where their labels would overlap. They're given from the top down, and the one
+// at `anchor` moves only if others would be pushed off the picture.
+pub fn spread(take rows: List<F64>, anchor: Int) -> List<F64> {
+  for number in reverse 0..anchor {
+    rows[number] = min(rows[number], rows[number + 1] - label_height)
+  }
+
+  rows[0] = max(rows[0], row(-180))
   for number in 1..rows.size {
     rows[number] = max(rows[number], rows[number - 1] + label_height)
   }
@@ -88,4 +94,7 @@ pub fn spread(take rows: List<F64>) -> List<F64> {
   rows
 }
 
-expect spread([50.0, 60.0, 150.0, 270.0, 275.0]) == [50.0, 78.0, 150.0, row(180) - 28.0, row(180)]
+expect spread([50.0, 60.0, 150.0, 270.0, 275.0], 0)
+  == [50.0, 78.0, 150.0, row(180) - 28.0, row(180)]
+
+expect spread([140.0, 149.0, 150.0, 151.0], 2) == [94.0, 122.0, 150.0, 178.0]

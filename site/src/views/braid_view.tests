@@ -16,7 +16,8 @@ test "the thinnest rejected strand is named, and is the only red one" {
   ]
 
   // A leaves facing forward, B at -90 degrees and C at 144.
-  expect color(tab, "#braid", 700.0, 151.0) == "#f5c451"
+  expect color(tab, "#braid", 700.0, 152.0) == "#f5c451"
+    and color(tab, "#braid", 700.0, 150.0) == green
   expect color(tab, "#braid", 700.0, 87.0) == "#ff5c7c"
   expect color(tab, "#braid", 700.0, 254.0) == "#b79cf5"
 

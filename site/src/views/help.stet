@@ -26,7 +26,8 @@ pub view Help() {
         <strong>"The braid."</strong>
         " Height shows how a piece is turned. The first fence gathers the 360 starting angles into a"
         " strand for each lettered side, whatever its slant. Each later fence can twist strands"
-        " together. You want one rope, in the green band."
+        " together. You want one rope, and it must end exactly on the green line. A rejected rope's"
+        " label says how many degrees off it is."
       </p>
       <p>
         <strong>"The stubborn exception."</strong>

@@ -173,7 +173,7 @@ test "two tabs show the same star, and either can go back to it" {
 
 // This kite's sides face 50, 122, 222 and 326 degrees, so the nearest to level is 32 degrees out.
 // From its balance point the corners lie at 100.8, 185.2, 265.3 and 351.3 degrees.
-test "a turned pocket turns the box, the green band and the figures with it" {
+test "a turned pocket turns the box, the green line and the figures with it" {
   set_time_limit(120s)
   tab = open_kitchen()
   for spoke, length in [90, 30, 60, 30, 50, 30, 80, 30] {
@@ -188,8 +188,8 @@ test "a turned pocket turns the box, the green band and the figures with it" {
     "The stubborn exception: 80 starting angles around −180° will settle on side C, and arrive 100° off.",
   ]
 
-  band = "#2f3229"
-  expect color(tab, "#braid", 5.0, 115.0) == band and color(tab, "#braid", 5.0, 160.0) != band
+  green = "#7fdcb4"
+  expect color(tab, "#braid", 100.0, 127.0) == green and color(tab, "#braid", 100.0, 150.0) != green
 
   // The tip of the pocket at 1166, 114 leans to the left, and would otherwise point straight up.
   hollow = "#c49a4e"
