@@ -91,6 +91,26 @@ test "a symmetrical chocolate can't be packed, and the page says so" {
   expect tab.is_disabled("Hint") and tab.has_text(css(".order"), "Five fences can't pack it")
 }
 
+const fewer_sides = "Five fences can't pack it. Try a shape with fewer flat sides."
+
+fn set_mold(tab: BrowserTab, wanted: Mold) {
+  for spoke, length in wanted.lengths { tab.type("Corner {spoke + 1}", "{length}") }
+  tab.type("Balance across", "{wanted.across}")
+  tab.type("Balance down", "{wanted.down}")
+}
+
+// What the kitchen says, and then what the chocolate's card does.
+fn advice(tab: BrowserTab) -> List<Text> {
+  tab.texts(css(".kitchen footer p")) + tab.texts(css(".order p"))
+}
+
+test "a lopsided mold with six sides is told to lose some" {
+  set_time_limit(120s)
+  tab = open_kitchen()
+  set_mold(tab, Mold { lengths: [68, 60, 33, 36, 33, 90, 44, 61], across: -16, down: -12 })
+  expect advice(tab) == ["It has 6 flat sides. {fewer_sides}", fewer_sides]
+}
+
 test "a star belongs to the shape that earned it" {
   set_time_limit(120s)
   tab = open_starred_kitchen()
