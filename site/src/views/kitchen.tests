@@ -1,5 +1,7 @@
+import json
 import test_tabs { BrowserTab, css, open_tab, wait }
 import ../playing { add_fence, color, counts, fences, open_game, run_whole_batch }
+import ../rules/samples { random_mold }
 
 with test_tabs
 
@@ -92,6 +94,7 @@ test "a symmetrical chocolate can't be packed, and the page says so" {
 }
 
 const fewer_sides = "Five fences can't pack it. Try a shape with fewer flat sides."
+const move_balance = "Five fences can't pack it. Try moving the balance point."
 
 fn set_mold(tab: BrowserTab, wanted: Mold) {
   for spoke, length in wanted.lengths { tab.type("Corner {spoke + 1}", "{length}") }
@@ -109,6 +112,39 @@ test "a lopsided mold with six sides is told to lose some" {
   tab = open_kitchen()
   set_mold(tab, Mold { lengths: [68, 60, 33, 36, 33, 90, 44, 61], across: -16, down: -12 })
   expect advice(tab) == ["It has 6 flat sides. {fewer_sides}", fewer_sides]
+}
+
+test "a symmetrical mold is told to move its balance point, which works" {
+  set_time_limit(120s)
+  tab = open_kitchen()
+  set_mold(tab, Mold { lengths: [80, 40, 80, 40, 80, 40, 80, 40], across: 0, down: 0 })
+  expect advice(tab) == ["It has 4 flat sides. {move_balance}", move_balance]
+  tab.type("Balance across", "8")
+  tab.type("Balance down", "4")
+  expect advice(tab)[0].ends_with("It can be packed with 4 fences.")
+    and tab.is_visible("Par: 4 fences")
+}
+
+// The first mold with no par that has this many sides.
+fn hopeless_mold(side_count: Int) -> Mold {
+  for seed in 0..1000 {
+    drawn = random_mold(u32(seed))
+    piece = Piece(drawn.shape())
+    if piece.sides().size == side_count and solver.par(piece) is none { return drawn }
+  }
+
+  panic("such a mold is common enough")
+}
+
+test "wherever a mold has no par, the advice goes by its number of sides" {
+  set_time_limit(300s)
+  tab = open_kitchen()
+  for count in 3..=8 {
+    saved = json.fill(`{"last_kind": "homemade", "own_mold": ?}`, hopeless_mold(count))
+    tab.store(:local, "every-chocolate", saved)
+    wanted = if count <= 4 { move_balance } else { fewer_sides }
+    expect advice(tab) == ["It has {count} flat sides. {wanted}", wanted]
+  }
 }
 
 test "a star belongs to the shape that earned it" {
