@@ -65,6 +65,7 @@ Everything else is only tested: reading the fences off their stations in order, 
 - A batch is a dozen pieces at random angles, except that the stubborn exception rides last. Changing a fence or the chocolate calls the batch off, and clears its counts.
 - If your own chocolate has no level side, its pockets are turned to the nearest heading that a fence can give it.
 - If fences have been built since a Clear, its Undo replaces them, and offers an Undo of its own.
+- A mold with no par is told to try fewer flat sides if it has five or more, and otherwise to move its balance point.
 - A dragged mold is saved when it's let go, and a slider's change at once.
 - A full box earns no star if another tab has changed that chocolate's shape or fences meanwhile.
 

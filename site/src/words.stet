@@ -54,7 +54,10 @@ pub fn advice(hint: Hint) -> Text {
 
 pub fn side_count(piece: Piece) -> Text { piece.sides().size.with_noun("flat side", "flat sides") }
 
-pub fn prospects(par: Int?) -> Text {
-  count = par else return "Five fences can't pack it, so make it more lopsided."
-  "It can be packed with {fence_count(count)}."
+pub fn prospects(piece: Piece, par: Int?) -> Text {
+  match par {
+    some(count) => "It can be packed with {fence_count(count)}."
+    none if piece.sides().size >= 5 => "Five fences can't pack it. Try a shape with fewer flat sides."
+    none => "Five fences can't pack it. Try moving the balance point."
+  }
 }

@@ -23,7 +23,7 @@ pub view Order() {
         if game.par is some(par) { <span class="badge">"Par: {words.fence_count(par)}"</span> }
       </header>
       <p>
-        {if game.par is none { words.prospects(none) } else { game.kind.blurb }}
+        {if game.par is none { words.prospects(game.piece, none) } else { game.kind.blurb }}
       </p>
       if game.kind == :homemade {
         <button class="small" on.click={@is_reshaping = true}>"Reshape it"</button>
