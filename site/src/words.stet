@@ -57,7 +57,8 @@ pub fn side_count(piece: Piece) -> Text { piece.sides().size.with_noun("flat sid
 pub fn prospects(piece: Piece, par: Int?) -> Text {
   match par {
     some(count) => "It can be packed with {fence_count(count)}."
-    none if piece.sides().size >= 5 => "Five fences can't pack it. Try a shape with fewer flat sides."
+    none if piece.sides().size >= 5 =>
+      "Five fences can't pack it. Try a shape with fewer flat sides."
     none => "Five fences can't pack it. Try moving the balance point."
   }
 }

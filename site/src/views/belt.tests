@@ -1,0 +1,54 @@
+import test_tabs { BoundingBox, BrowserTab, css, open_tab, wait }
+import ../playing { counts }
+
+with test_tabs
+
+const instruction = "Drag a fence to turn it. Press a + to add one."
+
+data Screen { width: Int, height: Int }
+
+const phone = Screen { width: 390, height: 800 }
+
+fn open_on(screen: Screen) -> BrowserTab {
+  tab = open_tab("/")
+  tab.set_frame_rate(4)
+  tab.resize(screen.width, screen.height)
+  tab
+}
+
+// Whether all of this part of the page shows, through the bench's frame and the window's.
+fn is_in_view(tab: BrowserTab, screen: Screen, part: BoundingBox) -> Bool {
+  bench = tab.bounding_box(css(".bench"))
+  bench.x <= part.x
+    and part.x + part.width <= bench.x + bench.width
+    and 0.0 <= part.y
+    and part.y + part.height <= F64(screen.height)
+}
+
+// The box and the bin under it reach from 1064, 12 to 1268, 438.
+fn sees_the_box(tab: BrowserTab, screen: Screen) -> Bool {
+  belt = tab.bounding_box(css(".belt"))
+  unit = belt.width / 1280.0
+  (x, y) = (belt.x + 1064.0 * unit, belt.y + 12.0 * unit)
+  is_in_view(tab, screen, BoundingBox { x, y, width: 204.0 * unit, height: 426.0 * unit })
+}
+
+fn can_read_the_instruction(tab: BrowserTab, screen: Screen) -> Bool {
+  tab.is_visible(instruction)
+    and is_in_view(tab, screen, tab.bounding_box(css("p", text: instruction)))
+}
+
+test "on a phone, a newcomer can read the whole instruction" {
+  expect can_read_the_instruction(open_on(phone), phone)
+}
+
+test "on a phone, a newcomer sees the box fill" {
+  set_time_limit(120s)
+  tab = open_on(phone)
+  tab.click("Flip fence 2")
+  tab.click("Run a batch of 12")
+  while counts(tab)[2] == 12 { wait(250ms) }
+  expect sees_the_box(tab, phone)
+  wait(7s)
+  expect counts(tab) == [12, 0, 0] and sees_the_box(tab, phone)
+}
