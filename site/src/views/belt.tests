@@ -52,3 +52,58 @@ test "on a phone, a newcomer sees the box fill" {
   wait(7s)
   expect counts(tab) == [12, 0, 0] and sees_the_box(tab, phone)
 }
+
+fn scroll_back(tab: BrowserTab) {
+  tab.scroll_by(css(".bench"), -2000.0, 0.0)
+  wait(500ms)
+}
+
+test "on any screen that's too narrow, running and skipping show the box, and the player can look away" {
+  set_time_limit(300s)
+  (width, height) = each((320, 568), (390, 800), (667, 375), (820, 1100))
+  screen = Screen { width, height }
+  tab = open_on(screen)
+  tab.click("Flip fence 2")
+
+  // The second batch starts from a full box, when the card above the belt is taller.
+  for _ in 0..2 {
+    scroll_back(tab)
+    expect not sees_the_box(tab, screen)
+    tab.click("Run a batch of 12")
+    wait(250ms)
+    expect counts(tab)[2] == 12 and sees_the_box(tab, screen)
+    scroll_back(tab)
+    wait(4s)
+    expect 0 < counts(tab)[2] < 12 and not sees_the_box(tab, screen)
+    tab.click("Skip to the end")
+    wait(250ms)
+    expect counts(tab) == [12, 0, 0] and sees_the_box(tab, screen)
+  }
+}
+
+test "on any screen that's too narrow, the instruction can be read however the belt is scrolled" {
+  set_time_limit(120s)
+  screen = Screen { width: each(320, 390, 667, 820), height: 1100 }
+  tab = open_on(screen)
+  for _ in 0..3 {
+    expect can_read_the_instruction(tab, screen)
+    tab.scroll_by(css(".bench"), 300.0, 0.0)
+    wait(250ms)
+  }
+}
+
+test "a screen that fits the whole belt isn't scrolled, and has its instruction on the belt alone" {
+  set_time_limit(120s)
+  screen = Screen { width: each(900, 1100), height: 420 }
+  tab = open_on(screen)
+  expect not tab.overflows_horizontally(css(".bench")) and not tab.is_visible(instruction)
+  tab.focus("Run a batch of 12")
+  before = tab.bounding_box(css(".belt"))
+  for _ in 0..2 {
+    tab.press("enter")
+    wait(250ms)
+    expect tab.bounding_box(css(".belt")) == before and not sees_the_box(tab, screen)
+  }
+
+  expect counts(tab) == [0, 12, 0]
+}
