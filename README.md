@@ -53,7 +53,7 @@ The proofs hold for any shape and any fences, in whole degrees. They're about th
 - Proved: the one homemade star that an earlier page saved goes to the mold that's saved with it, and to no other shape. That mold becomes the starred one.
 - Only tested: that the stars outlast a reload and are the same in every tab, that an earlier page's save is read, and when the button is disabled.
 
-Everything else is only tested: reading the fences off their stations in order, the controls, saving, the words and figures on the page, and the motion between the rules' answers, in which no piece cuts through a blade. The drawings are checked at chosen pixels. The limits on a saved fence or mold are checked at run time, as it's read.
+Everything else is only tested: reading the fences off their stations in order, the controls, the scrolling, saving, the words and figures on the page, and the motion between the rules' answers, in which no piece cuts through a blade. The drawings are checked at chosen pixels. The limits on a saved fence or mold are checked at run time, as it's read.
 
 ## What the brief left open
 
@@ -66,6 +66,7 @@ Everything else is only tested: reading the fences off their stations in order, 
 - If your own chocolate has no level side, its pockets are turned to the nearest heading that a fence can give it.
 - If fences have been built since a Clear, its Undo replaces them, and offers an Undo of its own.
 - A mold with no par is told to try fewer flat sides if it has five or more, and otherwise to move its balance point.
+- On a screen that's too narrow for the belt, running a batch or skipping to its end scrolls once, straight away, to the box and the rejects. The belt's instruction then stands above it, and doesn't scroll.
 - A dragged mold is saved when it's let go, and a slider's change at once.
 - A full box earns no star if another tab has changed that chocolate's shape or fences meanwhile.
 

@@ -97,15 +97,23 @@ dialog { background: var(--panel) }
   display: grid;
   grid-template-columns: minmax(880px, 1fr);
   align-self: start;
+  container-type: inline-size;
   overflow-x: auto;
   border-radius: 14px;
   background: var(--panel);
 }
 
 .bench canvas { display: block; width: 100%; max-width: none }
-.belt { aspect-ratio: 1280 / 448 }
+
+/* A full box adds a button above the belt, so a scroll leaves room for that if the screen has it. */
+.belt { aspect-ratio: 1280 / 448; scroll-margin-bottom: clamp(0px, 100dvh - 308px, 48px) }
 .in-reach { cursor: grab }
 .held { cursor: grabbing }
+.instruction { display: none; position: sticky; left: 0; width: 100cqw; padding: 6px 14px; text-align: center }
+
+@container (width < 880px) {
+  .instruction { display: block }
+}
 
 .stations {
   display: grid;

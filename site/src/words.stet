@@ -6,6 +6,8 @@ import ./rules/piece { Piece, Side }
 import ./rules/ride
 import ./rules/solver { Hint }
 
+pub const instruction = "Drag a fence to turn it. Press a + to add one."
+
 // Sides are lettered clockwise.
 pub fn side_name(piece: Piece, side: Side) -> Text {
   "{Char(u8.wrap(Int('A') + piece.sides().count(other => other < side)))}"

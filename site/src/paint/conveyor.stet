@@ -3,6 +3,7 @@ import ../rules/fence
 import ../rules/line { Line }
 import ../scene/floor { Blade }
 import ../scene/vector { Vector, at, toward }
+import ../words
 import ./ink { Pen }
 
 const rubber = "#a9d3c4"
@@ -31,8 +32,7 @@ pub fn paint_belt(pen: Pen, travel: F64) {
 }
 
 pub fn paint_instructions(pen: Pen) {
-  text = "Drag a fence to turn it. Press a + to add one."
-  ink.label(pen, text, at(floor.belt_end / 2.0, 36.0), "#2f5a4e", size: 18)
+  ink.label(pen, words.instruction, at(floor.belt_end / 2.0, 36.0), "#2f5a4e", size: 18)
 }
 
 // Pieces come out from under this, so it's painted after them.

@@ -15,9 +15,9 @@ const fading_distance = 30.0
 pub data Factory { sprite: Sprite, pocket: Angle, built: Line }
 
 // Between batches, one trial piece rides over and over, so that each change can be seen at once.
-pub fn Factory.paint_trial(self, pen: Pen, trial: Route, travel: F64) {
+pub fn Factory.paint_trial(self, pen: Pen, trial: Route, travel: F64, with_instructions: Bool) {
   @paint_ground(pen, travel)
-  conveyor.paint_instructions(pen)
+  if with_instructions { conveyor.paint_instructions(pen) }
   @paint_trail(pen, trial)
   conveyor.paint_stations(pen, @built)
   pen.global_alpha = ((trial.length() - travel) / fading_distance).clamp(0.0, 1.0)

@@ -14,7 +14,10 @@ const trial_speed = 170.0
 
 live trial = Route(game.piece, game.built, game.trial_start)
 
+// A belt that's too wide for the screen would cut off an instruction that's painted on it, so then
+// the style sheet shows this paragraph in its place.
 pub view Belt() {
+  <p class="instruction">{words.instruction}</p>
   <canvas
     class="belt"
     class.in-reach={grip.is_in_reach}
@@ -28,6 +31,22 @@ pub view Belt() {
     on.touchmove={if grip.is_held { event.prevent_default() }}
     on.mount={await animate(element)}
   ></canvas>
+}
+
+fn is_too_wide() -> Bool {
+  bench = document.element("div.bench")
+  bench.scroll_width > bench.client_width
+}
+
+// Scrolls just once, so that the player is then free to look elsewhere.
+pub action show_the_box() {
+  restart if running
+
+  // The card above the belt may be about to change its height.
+  await next_draw()
+  if is_too_wide() {
+    document.element("canvas.belt").scroll_into_view(block: :nearest, inline: :end)
+  }
 }
 
 fn animate(canvas: HTMLCanvasElement) {
@@ -50,6 +69,6 @@ fn paint(canvas: HTMLCanvasElement, travel: F64) {
   picture = Factory { sprite, pocket: game.pocket, built: game.built }
   match game.current_run {
     some(moving) => picture.paint_run(pen, moving)
-    none => picture.paint_trial(pen, @trial, travel)
+    none => picture.paint_trial(pen, @trial, travel, not is_too_wide())
   }
 }

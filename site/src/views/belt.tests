@@ -1,5 +1,5 @@
 import test_tabs { BoundingBox, BrowserTab, css, open_tab, wait }
-import ../playing { counts }
+import ../playing { color, counts }
 
 with test_tabs
 
@@ -38,8 +38,14 @@ fn can_read_the_instruction(tab: BrowserTab, screen: Screen) -> Bool {
     and is_in_view(tab, screen, tab.bounding_box(css("p", text: instruction)))
 }
 
+fn has_painted_words(tab: BrowserTab) -> Bool {
+  wait(500ms)
+  List.filled_by(30, x => 440.0 + F64(x)).any(x => color(tab, ".belt", x, 36.0) < "#60")
+}
+
 test "on a phone, a newcomer can read the whole instruction" {
-  expect can_read_the_instruction(open_on(phone), phone)
+  tab = open_on(phone)
+  expect can_read_the_instruction(tab, phone) and not has_painted_words(tab)
 }
 
 test "on a phone, a newcomer sees the box fill" {
@@ -97,6 +103,7 @@ test "a screen that fits the whole belt isn't scrolled, and has its instruction 
   screen = Screen { width: each(900, 1100), height: 420 }
   tab = open_on(screen)
   expect not tab.overflows_horizontally(css(".bench")) and not tab.is_visible(instruction)
+  expect has_painted_words(tab)
   tab.focus("Run a batch of 12")
   before = tab.bounding_box(css(".belt"))
   for _ in 0..2 {

@@ -3,12 +3,16 @@ import icons { Icon }
 import ../game
 import ../rules/batch { Batch, dozen }
 import ../words
+import ./belt
 
 pub view Tally() {
   <section class="tally" tabindex="-1">
     <button
       class.primary={not game.is_box_full}
-      on.click={if game.is_riding { game.skip_to_end() } else { game.run_batch() }}
+      on.click={
+        if game.is_riding { game.skip_to_end() } else { game.run_batch() }
+        belt.show_the_box()
+      }
     >
       <Icon name={if game.is_riding { icons.fast_forward } else { icons.play }}/>
       if game.is_riding { "Skip to the end" } else { "Run a batch of {dozen}" }
