@@ -4,6 +4,7 @@ A puzzle in a web page. Chocolates drop onto a belt any way around, and the box 
 
 - Press a **+** on the belt to add a fence, and drag it to turn it. The controls under the belt do the same from the keyboard.
 - Read **the braid**. It shows the 360 starting angles merging at each fence, with the stubborn exception in red. You want one rope, and it must end exactly on the green line. A rejected rope's label says how many degrees off it is.
+- Press **Chart** under a station to see what each of its 26 settings would do. See [The chart](#the-chart).
 - **Run a batch.** A full box earns a silver star, or gold with the fewest fences. There are hints.
 - There are eight chocolates, and a ninth that you mold yourself. The browser keeps your fences and stars. Each homemade shape keeps its own star, and **Back to my starred shape**, in the kitchen, restores the mold that last filled the box.
 
@@ -12,6 +13,18 @@ It's written in Stet, whose pages are experimental. It has been tried only in Ch
     stet run --watch    # serves the page, and needs Node 22.15 or later
     stet prove          # proves the claims
     stet test           # runs the tests, for which it needs Chromium
+
+## The chart
+
+Every station has one, with a fence or without. One is open at a time, and it follows every change. Its button, Escape or a reload closes it, but during a drag Escape only takes back the drag.
+
+- A **column** is a setting, from 80° up to 80° down. The station's present one is marked.
+- A **row** is the pieces that leave the nearest earlier fence on one side, with how many of the 360 starting angles do. A row with 0 is dimmed, but still filled in. With no earlier fence, a row is the pieces that would settle on that side here.
+- A **cell** gives the side that its row's pieces would settle on here. A band of one letter ends at a tipping point. A tick means that they'd be packed, with the later fences as they stand.
+- The **totals** are the ropes that would leave this fence, and the angles that the whole line would pack.
+- Point at a column, or reach it with the arrow keys, to **preview** that line in the braid. All else goes by the fences that are built. Press the column, or Enter, to build it.
+
+To plan forward from the hopper, look for a column in which rows share a letter. To plan back from the box, build the last fence first, and steer every row to a tick.
 
 ## The rules, and how they're kept
 
@@ -67,6 +80,8 @@ Everything else is only tested: reading the fences off their stations in order, 
 - If fences have been built since a Clear, its Undo replaces them, and offers an Undo of its own.
 - A mold with no par is told to try fewer flat sides if it has five or more, and otherwise to move its balance point.
 - On a screen that's too narrow for the belt, running a batch or skipping to its end scrolls once, straight away, to the box and the rejects. The belt's instruction then stands above it, and doesn't scroll.
+- On such a screen, choosing another chocolate scrolls the belt back to the hopper.
+- Letters that would overlap, on the card or in the braid, move apart and keep their order.
 - A dragged mold is saved when it's let go, and a slider's change at once.
 - A full box earns no star if another tab has changed that chocolate's shape or fences meanwhile.
 
