@@ -19,3 +19,12 @@ pub fn Line.fences(self) -> List<Fence> {
 pub fn Line.fences_before(self, station: Int) -> List<Fence> {
   @stations[..station].filter_map(held => held)
 }
+
+pub fn Line.fences_after(self, station: Station) -> List<Fence> {
+  @stations[station + 1..].filter_map(held => held)
+}
+
+pub fn Line.with_fence(take self, station: Station, setting: Fence) -> Line {
+  @stations[station] = setting
+  self
+}

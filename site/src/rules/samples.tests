@@ -25,3 +25,6 @@ pub fn random_mold(seed: u32) -> Mold {
   made.down = rng.below(2 * furthest_shift + 1) - furthest_shift
   made
 }
+
+// It has six sides and no par, and sides A and B face almost the same way.
+pub const crowded_mold = Mold { lengths: [68, 60, 33, 36, 33, 90, 44, 61], across: -16, down: -12 }
