@@ -23,7 +23,7 @@ html, body { background: var(--cocoa) }
   gap: 10px;
   max-width: 1560px;
   margin: 0 auto;
-  padding: 12px 20px 20px;
+  padding: 12px 20px 6px;
   background: none;
   color: var(--cream);
 }
@@ -126,24 +126,69 @@ dialog { background: var(--panel) }
 .station {
   display: grid;
   grid-template-columns: 1fr auto;
-  align-content: center;
-  gap: 2px 0;
-  height: 64px;
-  padding: 0 8px;
+  grid-template-rows: auto auto 24px;
+  height: 82px;
+  padding: 4px 8px 2px;
   border-inline-end: 1px solid var(--seam);
   outline: none;
 }
 
 .station:first-child { border-inline-start: 1px solid var(--seam) }
-.station input { grid-column: 1 / -1; width: 100%; min-width: 0; margin: 0 }
+.station input { grid-column: 1 / -1; width: 100%; min-width: 0; height: 24px; margin: 0 }
+.add-fence { grid-area: 1 / 1 / 3 / -1; align-self: center }
+.open-chart { grid-area: 3 / 1 / auto / -1; min-height: 0; height: 24px; color: var(--faint) }
+.open-chart[aria-expanded=true] { background: var(--gold); color: var(--cocoa) }
 .flip { gap: 3px; padding-inline: 3px; white-space: nowrap; font-variant-numeric: tabular-nums }
-.trial { align-items: center; border: 0; color: var(--faint); font-size: 0.8rem; white-space: nowrap }
+.trial { grid-template-rows: auto auto; align-content: center; align-items: center; border: 0; color: var(--faint); font-size: 0.8rem; white-space: nowrap }
 
 #braid { aspect-ratio: 1280 / 300 }
 .exception { padding: 5px 14px 1px; color: var(--faint) }
 .exception strong { color: var(--cream) }
 .factory .good { color: var(--mint) }
 .factory .bad { color: var(--raspberry) }
+
+/* The chart stays put as the bench scrolls, and scrolls by itself. */
+.chart { position: sticky; left: 0; width: 100cqw; padding: 6px 10px 8px; border-top: 1px solid var(--seam); outline: none }
+.chart header { display: flex; flex-wrap: wrap; align-items: baseline; gap: 0 14px; margin: 0 4px 4px }
+.chart h3 { margin: 0; font: 600 1.05rem var(--font-heading) }
+.chart header p { color: var(--faint); font-size: 0.8rem }
+.chart .grid { position: relative; overflow-x: auto; overscroll-behavior-x: contain }
+.chart table { width: 100%; min-width: 860px; margin: 0; table-layout: fixed; border-collapse: separate; border-spacing: 0 }
+.chart tr { background: none }
+
+.chart :is(th, td) {
+  height: 23px;
+  padding: 0;
+  border: 0;
+  color: var(--cream);
+  font-size: 0.8rem;
+  font-variant-numeric: tabular-nums;
+  line-height: 1.15;
+  text-align: center;
+  vertical-align: middle;
+  white-space: nowrap;
+}
+
+.chart small { color: var(--faint); font-size: 0.7rem; font-weight: 400 }
+.chart thead th:not(.stub) small { display: block; color: inherit }
+.chart .stub { position: sticky; left: 0; z-index: 1; width: 76px; padding: 0 6px 0 4px; background: var(--panel); text-align: start }
+.chart tbody .stub small { float: inline-end; color: inherit; font-size: inherit }
+
+/* Cells with one letter run together, and a gap shows where the piece tips to another side. */
+.chart tbody td {
+  border-block: 1px solid var(--panel);
+  background: color-mix(in srgb, var(--dye) 32%, var(--panel));
+  font-weight: 600;
+}
+
+.chart tbody .band-start { border-inline-start: 4px solid var(--panel) }
+.chart td svg { width: 12px; height: 12px; stroke-width: 4; vertical-align: -1px }
+.chart .dimmed :is(th, td) { color: var(--faint); font-style: italic; font-weight: 400 }
+.chart .dimmed td { background: color-mix(in srgb, var(--dye) 11%, var(--panel)) }
+.chart tfoot strong { padding: 2px; border-radius: 5px; background: var(--mint); color: var(--cocoa) }
+.chart .present { box-shadow: inset 2px 0 var(--gold), inset -2px 0 var(--gold) }
+.chart thead .present { border-radius: 6px 6px 0 0; background: var(--gold); color: var(--cocoa) }
+.chart .packed .present { border-bottom: 2px solid var(--gold) }
 
 .swipe-note { display: none; color: var(--faint); font-size: 0.8rem; text-align: center }
 

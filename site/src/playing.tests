@@ -1,5 +1,6 @@
 // Steps that the page's tests share.
 import test_tabs { BrowserTab, css, open_tab, role }
+import ./rules/mold { Mold }
 
 // Opens the page with no fences at all.
 pub fn open_game(title: Str = "Cordial") -> BrowserTab {
@@ -41,4 +42,18 @@ pub fn run_whole_batch(tab: BrowserTab) {
 // Packed, rejected and to come.
 pub fn counts(tab: BrowserTab) -> List<Int> {
   tab.texts(css(".tally dd")).map(text => text.to_int() else panic("a count is a number"))
+}
+
+// Builds a line from station 1 on.
+pub fn add_fences(tab: BrowserTab, slants: [Int]) {
+  for station, slant in slants { add_fence(tab, station + 1, slant) }
+}
+
+pub fn toggle_chart(tab: BrowserTab, number: Int) { tab.click("Chart for station {number}") }
+
+// The kitchen has to be open.
+pub fn set_mold(tab: BrowserTab, wanted: Mold) {
+  for spoke, length in wanted.lengths { tab.type("Corner {spoke + 1}", "{length}") }
+  tab.type("Balance across", "{wanted.across}")
+  tab.type("Balance down", "{wanted.down}")
 }

@@ -2,6 +2,7 @@
 import ./rules/angle { Angle }
 import ./rules/braid { Strand }
 import ./rules/fence { Fence }
+import ./rules/line { Line, Station }
 import ./rules/piece { Piece, Side }
 import ./rules/ride
 import ./rules/solver { Hint }
@@ -45,6 +46,16 @@ pub fn merging(strands: [Strand]) -> Text {
 }
 
 pub fn setting(of: Fence) -> Text { "{of.slant}° {of.steer.name}" }
+
+// How to read a station's chart.
+pub fn chart_key(built: Line, station: Station) -> Text {
+  rows = match built.stations[..station].find_last_where(held => held is not none) {
+    some(earlier) => "Rows: the side leaving fence {earlier + 1}. Cells: the side settling here."
+    none => "No fence comes earlier, so each row is the side settling here."
+  }
+
+  "{rows} A tick means packed."
+}
 
 pub fn advice(hint: Hint) -> Text {
   place = ["first", "second", "third", "fourth", "fifth"][hint.station]

@@ -2,7 +2,7 @@
 import ../rules/angle { Angle }
 import ../rules/braid { Rope, Strand }
 import ../rules/line { Line }
-import ../rules/piece { Piece }
+import ../rules/piece { Piece, Side }
 import ../rules/ride
 import ../scene/floor
 import ../scene/plait { Crossing, Spot }
@@ -13,7 +13,7 @@ import ./chocolate { Sprite }
 import ./ink { Pen }
 
 // None of these is red, which is kept for the stubborn exception.
-const dyes: List<Text> = [
+const dyes: List<Literal> = [
   "#f5c451", "#6cc3f0", "#b79cf5", "#a5d96a", "#f3e3c8", "#4fd1c5", "#f09a55",
 ]
 
@@ -40,7 +40,11 @@ pub fn Diagram.new(sprite: Sprite, piece: Piece, built: Line, strands: [Strand])
 // A strand's color goes by its first side, so that it stays the same while the fences turn.
 fn dye(piece: Piece, strand: Strand) -> Text {
   first = strand.passages.first() else return ink.mint
-  dyes[piece.sides().count(side => side < first.side) % dyes.size]
+  dye_of(piece, first.side)
+}
+
+pub fn dye_of(piece: Piece, side: Side) -> Literal {
+  dyes[piece.sides().count(other => other < side) % dyes.size]
 }
 
 pub fn Diagram.paint(self, pen: Pen, trial_start: Angle) {

@@ -1,6 +1,6 @@
 import json
 import test_tabs { BrowserTab, css, open_tab, wait }
-import ../playing { add_fence, color, counts, fences, open_game, run_whole_batch }
+import ../playing { add_fence, color, counts, fences, open_game, run_whole_batch, set_mold }
 import ../rules/samples { random_mold }
 
 with test_tabs
@@ -95,12 +95,6 @@ test "a symmetrical chocolate can't be packed, and the page says so" {
 
 const fewer_sides = "Five fences can't pack it. Try a shape with fewer flat sides."
 const move_balance = "Five fences can't pack it. Try moving the balance point."
-
-fn set_mold(tab: BrowserTab, wanted: Mold) {
-  for spoke, length in wanted.lengths { tab.type("Corner {spoke + 1}", "{length}") }
-  tab.type("Balance across", "{wanted.across}")
-  tab.type("Balance down", "{wanted.down}")
-}
 
 // What the kitchen says, and then what the chocolate's card does.
 fn advice(tab: BrowserTab) -> List<Text> {

@@ -5,6 +5,7 @@ import ../rules/fence { Fence, Slant }
 import ../rules/line { Station }
 import ../words
 import ./braid_view { TrialAngle }
+import ./chart_view { ChartButton }
 
 pub view Stations() {
   <div class="stations">
@@ -14,7 +15,7 @@ pub view Stations() {
           <Settings station={station} placed={placed}/>
         } else {
           <button
-            class="ghost small"
+            class="ghost small add-fence"
             aria-label="Add fence {station + 1}"
             on.click={game.set_fence(station, fence.usual)}
           >
@@ -22,6 +23,7 @@ pub view Stations() {
             "Add fence"
           </button>
         }
+        <ChartButton station={station}/>
       </div>
     }
     <TrialAngle/>

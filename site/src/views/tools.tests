@@ -83,7 +83,7 @@ test "whatever a Clear or an Undo takes off the belt can be put back, whichever 
       else => {
         number = 1 + rng.below(5)
         tab.click(
-          if before[number - 1] == "Add fence" {
+          if before[number - 1] == "Add fence Chart" {
             "Add fence {number}"
           } else {
             "Flip fence {number}"

@@ -1,0 +1,160 @@
+import test_tabs { BrowserTab, css, open_tab, role }
+import ../playing { add_fences, choose, fences, open_game, point, set_mold, toggle_chart }
+import ../rules/samples { crowded_mold }
+
+with test_tabs
+
+fn open_as_newcomer() -> BrowserTab {
+  tab = open_tab("/")
+  tab.set_frame_rate(4)
+  tab
+}
+
+fn open_chart(title: Str, slants: [Int], number: Int) -> BrowserTab {
+  tab = open_game(title: title)
+  add_fences(tab, slants)
+  toggle_chart(tab, number)
+  tab
+}
+
+fn is_open(tab: BrowserTab) -> Bool { tab.count(role(:table)) == 1 }
+
+fn headings(tab: BrowserTab) -> List<Text> { tab.texts(css(".chart thead th:not(.stub)")) }
+
+fn marked(tab: BrowserTab) -> List<Text> { tab.texts(css(".chart [aria-current=true]")) }
+
+fn rows(tab: BrowserTab) -> List<Text> {
+  tab.texts(css(".chart tbody th")).map(text => text.replace(" angles", ""))
+}
+
+fn cells(tab: BrowserTab, row: Int) -> List<Text> {
+  tab.texts(css(".chart tbody tr:nth-child({row}) td"))
+}
+
+// A column's cells, and then its two totals.
+fn under(tab: BrowserTab, heading: Str) -> Text {
+  place = headings(tab).find(heading) else panic("it has a column")
+  tab.texts(css(".chart td:nth-child({place + 2})")).join(", ")
+}
+
+fn times(count: Size, text: Str) -> List<Text> { List.filled_by(count, _ => "{text}") }
+
+test "a newcomer's chart marks the fence that's there, and ticks the settings that steer up" {
+  set_time_limit(120s)
+  tab = open_as_newcomer()
+  toggle_chart(tab, 2)
+  expect tab.name_of(role(:table)) == "What each slant would do at station 2"
+  expect headings(tab)
+    == List.filled_by(13, step => "{80 - 5 * step}° up")
+      + List.filled_by(13, step => "{20 + 5 * step}° down")
+  expect rows(tab) == ["A 360"] and marked(tab) == ["45° down"]
+  expect cells(tab, 1) == times(13, "A packed") + times(13, "A")
+  expect tab.count(css(".chart td svg")) == 13
+  expect tab.texts(css(".chart .packed td")) == times(13, "360") + times(13, "0")
+  expect tab.texts(css(".chart td strong")) == times(13, "360")
+  toggle_chart(tab, 1)
+  expect is_open(tab) and tab.name_of(role(:table)) == "What each slant would do at station 1"
+  expect marked(tab) == [] and cells(tab, 1) == times(26, "A")
+}
+
+test "a band ends where the Drop tips, and the chart follows a flip of the earlier fence" {
+  set_time_limit(120s)
+  tab = open_chart("Drop", [20], 4)
+  expect tab.has_text(css(".chart header"), "the side leaving fence 1.")
+  expect rows(tab) == ["A 183", "B 177"]
+  expect cells(tab, 1) == times(3, "A packed") + times(10, "B") + times(13, "A")
+  expect cells(tab, 2) == times(13, "A packed") + times(11, "B") + times(2, "A")
+  expect tab.texts(css(".band-start")) == ["A packed", "B", "A", "A packed", "B", "A"]
+  expect under(tab, "70° up") == "A packed, A packed, 1, 360"
+  expect under(tab, "65° up") == "B, A packed, 2, 177" and under(tab, "75° down") == "A, A, 1, 0"
+  tab.click("Flip fence 1")
+  expect under(tab, "70° up").ends_with(", 2, 183")
+}
+
+test "rows that no piece leaves on are dimmed, and still filled in" {
+  set_time_limit(120s)
+  tab = open_chart("Shell", [20, 75, 30, 25], 5)
+  expect rows(tab) == ["A 0", "B 0", "C 0", "D 0", "E 360"]
+  expect tab.texts(css(".dimmed th")) == ["A", "B", "C", "D"].map(side => "{side} 0 angles")
+  expect tab.texts(css(".chart .ropes td")) == times(26, "1")
+  expect under(tab, "45° up") == "D, D, E, A, A, 1, 0"
+  expect under(tab, "40° up") == "D, D, E, A, B packed, 1, 360"
+}
+
+test "its button, Escape or a reload closes the chart, and the focus goes back to the button" {
+  set_time_limit(120s)
+  tab = open_as_newcomer()
+  toggle_chart(tab, 3)
+  expect is_open(tab) and tab.attribute("Chart for station 3", "aria-expanded") == "true"
+  toggle_chart(tab, 3)
+  expect not is_open(tab) and tab.attribute("Chart for station 3", "aria-expanded") == "false"
+  tab.press_in("Chart for station 2", "enter")
+  expect is_open(tab) and tab.is_focused(css(".chart"))
+  tab.press("escape")
+  expect not is_open(tab) and tab.is_focused("Chart for station 2")
+  toggle_chart(tab, 2)
+  tab.press_in("Slant of fence 2", "escape")
+  expect not is_open(tab) and tab.is_focused("Slant of fence 2")
+  toggle_chart(tab, 2)
+  tab.reload()
+  expect not is_open(tab)
+}
+
+test "the chart follows a drag, and Escape takes back the drag before it closes the chart" {
+  set_time_limit(120s)
+  tab = open_chart("Cordial", [45], 1)
+  point(tab, ".belt", 215.0, 224.0)
+  tab.pointer_down()
+  point(tab, ".belt", 155.0, 284.0)
+  expect marked(tab) == ["45° up"]
+  tab.key_down("escape")
+  tab.key_repeat("escape")
+  tab.key_up("escape")
+  tab.pointer_up()
+  expect fences(tab) == ["45° down"] and marked(tab) == ["45° down"]
+  tab.press("escape")
+  expect not is_open(tab)
+}
+
+test "an Escape that closes a dialog leaves the chart open" {
+  set_time_limit(120s)
+  tab = open_chart("Your own", [], 1)
+  for opener in ["How it works", "Reshape it"] {
+    tab.click(opener)
+    tab.press("escape")
+    expect tab.count(role(:dialog)) == 0 and is_open(tab)
+  }
+}
+
+test "the chart stays on its station through a hint, Clear, Undo and another chocolate" {
+  set_time_limit(120s)
+  tab = open_chart("Drop", [45], 2)
+  tab.click("Hint")
+  tab.click("Do it")
+  expect marked(tab) == ["70° up"] and under(tab, "70° up") == "A packed, A packed, 1, 360"
+  tab.click("Clear")
+  expect marked(tab) == [] and under(tab, "70° up") == "A packed, B, 2, 183"
+  expect tab.has_text(css(".chart header"), "No fence comes earlier")
+  tab.click("Undo")
+  expect marked(tab) == ["70° up"] and under(tab, "70° up") == "A packed, A packed, 1, 360"
+  choose(tab, "Wedge")
+  expect rows(tab) == ["A 129", "B 97", "C 134"] and marked(tab) == []
+  expect tab.name_of(role(:table)) == "What each slant would do at station 2"
+}
+
+test "the chart follows a reshaping, in another tab or this one, and needs no par" {
+  set_time_limit(120s)
+  tab = open_chart("Your own", [20, 55, 45, -20], 2)
+  expect rows(tab) == ["A 97", "B 121", "C 142"]
+  other = open_as_newcomer()
+  expect not is_open(other)
+  other.click("Reshape it")
+  other.type("Balance across", "-8")
+  expect rows(tab) == ["A 98", "B 141", "C 121"] and under(tab, "60° down").ends_with(", 262")
+  tab.click("Reshape it")
+  set_mold(tab, crowded_mold)
+  tab.click("Done")
+  expect tab.has_text(css(".order"), "Five fences can't pack it.")
+  expect rows(tab) == ["A 41", "B 29", "C 80", "D 106", "E 57", "F 47"]
+  expect under(tab, "75° up").ends_with(", 4, 117")
+}
