@@ -75,8 +75,8 @@ h1 em { color: var(--gold) }
 .hint { display: flex; grid-column: 1 / -1; align-items: center; justify-content: space-between; gap: 8px }
 .hint:has(p) { margin-top: 10px }
 .hint button { flex: none }
-.factory button:not(.primary, .ghost, [role=tab]) { background: #43291f }
-.factory button:not(.primary, .ghost, [role=tab], :disabled):hover { background: #563528 }
+.factory button:not(.primary, .ghost, .plain, [role=tab]) { background: #43291f }
+.factory button:not(.primary, .ghost, .plain, [role=tab], :disabled):hover { background: #563528 }
 
 /* The dialogs */
 dialog { background: var(--panel) }
@@ -157,7 +157,7 @@ dialog { background: var(--panel) }
 .chart tr { background: none }
 
 .chart :is(th, td) {
-  height: 23px;
+  height: auto;
   padding: 0;
   border: 0;
   color: var(--cream);
@@ -170,12 +170,14 @@ dialog { background: var(--panel) }
 }
 
 .chart small { color: var(--faint); font-size: 0.7rem; font-weight: 400 }
-.chart thead th:not(.stub) small { display: block; color: inherit }
+.chart td > div { align-content: center; height: 23px; cursor: pointer }
+.chart button { display: block; width: 100%; padding: 1px 0; border-radius: 6px; outline-offset: -2px; text-align: center }
+.chart button small { display: block; color: inherit }
 .chart .stub { position: sticky; left: 0; z-index: 1; width: 76px; padding: 0 6px 0 4px; background: var(--panel); text-align: start }
 .chart tbody .stub small { float: inline-end; color: inherit; font-size: inherit }
 
 /* Cells with one letter run together, and a gap shows where the piece tips to another side. */
-.chart tbody td {
+.chart tbody div {
   border-block: 1px solid var(--panel);
   background: color-mix(in srgb, var(--dye) 32%, var(--panel));
   font-weight: 600;
@@ -183,12 +185,14 @@ dialog { background: var(--panel) }
 
 .chart tbody .band-start { border-inline-start: 4px solid var(--panel) }
 .chart td svg { width: 12px; height: 12px; stroke-width: 4; vertical-align: -1px }
-.chart .dimmed :is(th, td) { color: var(--faint); font-style: italic; font-weight: 400 }
-.chart .dimmed td { background: color-mix(in srgb, var(--dye) 11%, var(--panel)) }
+.chart .dimmed :is(th, div) { color: var(--faint); font-style: italic; font-weight: 400 }
+.chart .dimmed div { background: color-mix(in srgb, var(--dye) 11%, var(--panel)) }
 .chart tfoot strong { padding: 2px; border-radius: 5px; background: var(--mint); color: var(--cocoa) }
-.chart .present { box-shadow: inset 2px 0 var(--gold), inset -2px 0 var(--gold) }
+.chart td.present { position: relative }
+.chart td.present::after { content: ""; position: absolute; inset: 0; border: solid var(--gold); border-width: 0 2px; pointer-events: none }
 .chart thead .present { border-radius: 6px 6px 0 0; background: var(--gold); color: var(--cocoa) }
-.chart .packed .present { border-bottom: 2px solid var(--gold) }
+.chart .present button { outline-color: var(--cocoa) }
+.chart .packed .present::after { border-bottom-width: 2px }
 
 .swipe-note { display: none; color: var(--faint); font-size: 0.8rem; text-align: center }
 

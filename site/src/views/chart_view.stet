@@ -3,6 +3,7 @@ import icons { Icon }
 import ../game
 import ../paint/diagram
 import ../rules/chart { Chart, Column, Row }
+import ../rules/fence { Fence }
 import ../rules/line { Station }
 import ../words
 import ./planning
@@ -26,9 +27,15 @@ pub view OpenChart() {
 
 view StationChart(station: Station) {
   live shown = Chart(game.piece, game.built, station)
-  live present = chart.settings.find_where(setting => setting == game.built.stations[station])
 
-  <section id="chart" class="chart" tabindex="-1" aria-labelledby="chart-title" autofocus>
+  <section
+    id="chart"
+    class="chart"
+    tabindex="-1"
+    aria-labelledby="chart-title"
+    autofocus
+    on.keydown={planning.press_key(event)}
+  >
     <header>
       <h3 id="chart-title">"What each slant would do at station {station + 1}"</h3>
       <p>{words.chart_key(game.built, station)}</p>
@@ -39,35 +46,32 @@ view StationChart(station: Station) {
           <tr>
             <th scope="col" class="stub">"Side " <small>"angles"</small></th>
             for place, column in @shown.columns key place {
-              <th scope="col" class.present={place == @present} aria-current={place == @present}>
-                "{column.setting.slant}° "
-                <small>{column.setting.steer.name}</small>
-              </th>
+              <Heading place={place} setting={column.setting}/>
             }
           </tr>
         </thead>
         <tbody>
           for number, row in @shown.rows key number {
-            <SideRow row={row} number={number} columns={@shown.columns} present={@present}/>
+            <SideRow row={row} number={number} columns={@shown.columns}/>
           }
         </tbody>
         <tfoot>
           <tr class="ropes">
             <th scope="row" class="stub">"Ropes"</th>
             for place, column in @shown.columns key place {
-              <td class.present={place == @present}>"{column.rope_count}"</td>
+              <Slot place={place}>"{column.rope_count}"</Slot>
             }
           </tr>
           <tr class="packed">
             <th scope="row" class="stub">"Packed"</th>
             for place, column in @shown.columns key place {
-              <td class.present={place == @present}>
+              <Slot place={place}>
                 if column.packed_angles == 360 {
                   <strong>"360"</strong>
                 } else {
                   "{column.packed_angles}"
                 }
-              </td>
+              </Slot>
             }
           </tr>
         </tfoot>
@@ -76,7 +80,24 @@ view StationChart(station: Station) {
   </section>
 }
 
-view SideRow(row: Row, number: Int, columns: List<Column>, present: Size?) {
+view Heading(place: Size, setting: Fence) {
+  <th scope="col" class.present={place == planning.present}>
+    <button
+      id="column-{place}"
+      class="plain"
+      tabindex={if place == planning.tab_stop { 0 } else { -1 }}
+      aria-current={place == planning.present}
+      on.focus={planning.focus(place)}
+      on.blur={planning.focus(none)}
+      on.click={planning.choose(place)}
+    >
+      "{setting.slant}° "
+      <small>{setting.steer.name}</small>
+    </button>
+  </th>
+}
+
+view SideRow(row: Row, number: Int, columns: List<Column>) {
   <tr class.dimmed={row.angle_count == 0}>
     <th scope="row" class="stub">
       "{words.side_name(game.piece, row.side)} "
@@ -84,8 +105,8 @@ view SideRow(row: Row, number: Int, columns: List<Column>, present: Size?) {
     </th>
     for place, column in columns key place {
       cell = column.cells[number]
-      <td
-        class.present={place == present}
+      <Slot
+        place={place}
         class.band-start={place == 0 or columns[place - 1].cells[number].side != cell.side}
         style.--dye={diagram.dye_of(game.piece, cell.side)}
       >
@@ -93,7 +114,14 @@ view SideRow(row: Row, number: Int, columns: List<Column>, present: Size?) {
         if cell.is_packed {
           <Icon name={icons.check}/><span class="sr-only">" packed"</span>
         }
-      </td>
+      </Slot>
     }
   </tr>
+}
+
+// A pointer can press any cell of a column. The keyboard and screen readers have its heading.
+view Slot(place: Size, children: view(), ...div) {
+  <td class.present={place == planning.present}>
+    <div role="presentation" on.click={planning.choose(place)} ...>children()</div>
+  </td>
 }

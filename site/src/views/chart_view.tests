@@ -158,3 +158,67 @@ test "the chart follows a reshaping, in another tab or this one, and needs no pa
   expect rows(tab) == ["A 41", "B 29", "C 80", "D 106", "E 57", "F 47"]
   expect under(tab, "75° up").ends_with(", 4, 117")
 }
+
+fn cell_under(tab: BrowserTab, heading: Str, row: Str) -> Text {
+  place = headings(tab).find(heading) else panic("it has a column")
+  css(".chart {row} td:nth-child({place + 2})")
+}
+
+test "the keyboard fills the gap in the Heart's line, and a batch then earns gold" {
+  set_time_limit(120s)
+  tab = open_game(title: "Heart")
+  for (number, slant) in [(1, 20), (3, 60), (4, 80)] { playing.add_fence(tab, number, slant) }
+  tab.press_in("Chart for station 2", "enter")
+  expect rows(tab) == ["A 132", "B 123", "C 105"]
+  expect under(tab, "40° down") == "A packed, B packed, C, 3, 255"
+  expect under(tab, "45° down") == "A packed, B packed, A packed, 2, 360"
+  tab.press("tab")
+  tab.press("left")
+  expect tab.is_focused("80° up")
+  tab.press("end")
+  for _ in 0..7 { tab.press("left") }
+  expect tab.is_focused("45° down") and marked(tab) == [] and fences(tab).size == 3
+  tab.press("enter")
+  expect fences(tab) == ["20° down", "45° down", "60° down", "80° down"]
+  expect marked(tab) == ["45° down"] and tab.is_focused("45° down")
+  playing.run_whole_batch(tab)
+  expect tab.name_of(css(".medal")) == "Gold star" and is_open(tab)
+}
+
+test "the arrow keys start from the present setting, and Tab stops at just one column" {
+  set_time_limit(120s)
+  tab = open_as_newcomer()
+  toggle_chart(tab, 2)
+  tab.press("right")
+  expect tab.is_focused("50° down")
+  expect tab.texts(css(".chart [tabindex='0']")) == ["50° down"]
+  tab.press("shift+tab")
+  tab.press("tab")
+  expect tab.is_focused("45° down")
+}
+
+test "pressing any part of a column builds that fence, which calls off a batch and is saved" {
+  set_time_limit(120s)
+  tab = open_chart("Drop", [20], 3)
+  tab.click("Run a batch of 12")
+  tab.click("70° up")
+  expect fences(tab) == ["20° down", "70° up"] and tab.is_visible("Remove fence 3")
+  expect tab.is_visible("Run a batch of 12")
+  for (heading, row) in [("25° up", "tbody tr:last-child"), ("80° down", ".packed")] {
+    tab.click(cell_under(tab, heading, row))
+    expect fences(tab) == ["20° down", heading] and marked(tab) == [heading]
+  }
+
+  tab.click(css(".chart tbody tr:first-child th"))
+  tab.reload()
+  expect fences(tab) == ["20° down", "80° down"]
+}
+
+test "choosing the present setting changes nothing, so a batch rides on" {
+  set_time_limit(120s)
+  tab = open_as_newcomer()
+  toggle_chart(tab, 2)
+  tab.click("Run a batch of 12")
+  tab.click("45° down")
+  expect tab.is_visible("Skip to the end") and tab.stored_keys(:local) == []
+}
