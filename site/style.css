@@ -144,6 +144,8 @@ dialog { background: var(--panel) }
 #braid { aspect-ratio: 1280 / 300 }
 .exception { padding: 5px 14px 1px; color: var(--faint) }
 .exception strong { color: var(--cream) }
+.preview { position: sticky; left: 0; width: 100cqw; padding: 5px 14px 0; color: var(--faint); white-space: nowrap }
+.preview strong { color: var(--gold) }
 .factory .good { color: var(--mint) }
 .factory .bad { color: var(--raspberry) }
 
@@ -188,6 +190,7 @@ dialog { background: var(--panel) }
 .chart .dimmed :is(th, div) { color: var(--faint); font-style: italic; font-weight: 400 }
 .chart .dimmed div { background: color-mix(in srgb, var(--dye) 11%, var(--panel)) }
 .chart tfoot strong { padding: 2px; border-radius: 5px; background: var(--mint); color: var(--cocoa) }
+.chart .previewed > * { box-shadow: inset 0 0 0 40px rgb(251 240 221 / 0.18) }
 .chart td.present { position: relative }
 .chart td.present::after { content: ""; position: absolute; inset: 0; border: solid var(--gold); border-width: 0 2px; pointer-events: none }
 .chart thead .present { border-radius: 6px 6px 0 0; background: var(--gold); color: var(--cocoa) }

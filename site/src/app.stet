@@ -3,7 +3,7 @@ import widgets/tabs
 import widgets/toasts
 import widgets/tooltips
 import ./views/belt { Belt }
-import ./views/braid_view { Braid, Exception }
+import ./views/braid_view { Braid, Exception, PreviewNote }
 import ./views/chart_view { OpenChart }
 import ./views/grip
 import ./views/help { Help }
@@ -28,6 +28,7 @@ view Page() {
       <div class="bench">
         <Belt/>
         <Stations/>
+        <PreviewNote/>
         <Exception/>
         <Braid/>
         <OpenChart/>

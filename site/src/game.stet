@@ -40,7 +40,7 @@ pub live pocket = ride.pocket(@piece)
 pub live par = solver.par(@piece)
 pub live built = @saved.value.line(@kind)
 pub live is_at_par = @built.fences().size == @par
-pub live strands = braid.strands(@piece, @built.fences())
+live strands = braid.strands(@piece, @built.fences())
 pub live stubborn = braid.stubborn(@strands)
 live exception = if @strands.size > 1 { @stubborn?.middle() } else { none }
 pub live trial_start = @followed else @exception else awkward_start

@@ -30,6 +30,12 @@ test "the Shell's near miss says how far off it is, and a fifth fence packs it" 
   expect labels_for(shell, built) == ["360 angles packed"]
 }
 
+test "a preview of 45° up on the Drop has the labels of that line" {
+  built = Line { stations: [down(20), none, none, none, none] }
+  expect labels_for(Piece(Kind.drop.shape()), built.with_fence(1, up(45))).sorted()
+    == ["177 angles packed", "183 rejected, 142° off"]
+}
+
 test "a rope can miss by one degree, and its label says so" {
   piece = Piece(Mold { lengths: [90, 44, 78, 87, 65, 40, 58, 38], across: -15, down: 15 }.shape())
   texts = [up(45), down(45)].flat_map(only => labels_for(piece, Line {

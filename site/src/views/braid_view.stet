@@ -10,28 +10,42 @@ import ../rules/braid
 import ../scene/floor
 import ../scene/plait
 import ../words
+import ./planning
 
 pub view Braid() {
   task repaint {
-    restart on game.kind, game.piece.shape, game.built, game.trial_start
+    restart on game.kind, game.piece.shape, planning.braided, game.trial_start
 
     await next_draw()
     canvas = document.element("canvas#braid")
     pen = ink.fresh_pen(canvas, floor.width, plait.height) else return
     sprite = Sprite(game.kind, game.piece.shape)
-    Diagram(sprite, game.piece, game.built, game.strands).paint(pen, game.trial_start)
+    Diagram(sprite, game.piece, planning.braided, planning.strands).paint(pen, game.trial_start)
   }
 
-  <canvas id="braid" role="img" aria-label={words.merging(game.strands)}></canvas>
+  <canvas id="braid" role="img" aria-label={words.merging(planning.strands)}></canvas>
+}
+
+// It keeps its room while a chart is open, so that the columns don't move under the pointer.
+pub view PreviewNote() {
+  if planning.charted is not none {
+    <p class="preview" role="status">
+      if planning.preview is some(shown) {
+        <strong>"Preview: {words.setting(shown.setting)} at station {shown.station + 1}"</strong>
+      } else {
+        "Point at a column to try it here. Press one to build it."
+      }
+    </p>
+  }
 }
 
 pub view Exception() {
   <p class="exception" role="status">
-    if game.built.fences().is_empty() {
+    if planning.braided.fences().is_empty() {
       <strong>"With no fences, pieces arrive just as they fell."</strong>
       " Each thread below is a way that a piece can be dropped."
-    } else if game.stubborn is some(strand) {
-      if braid.ropes(game.strands, strand.passages.size - 1).size == 1 {
+    } else if braid.stubborn(planning.strands) is some(strand) {
+      if braid.ropes(planning.strands, strand.passages.size - 1).size == 1 {
         <strong class="bad">"All alike, but not facing forward."</strong>
         " Every piece arrives {words.error(game.piece, strand)} off."
       } else {

@@ -81,14 +81,21 @@ view StationChart(station: Station) {
 }
 
 view Heading(place: Size, setting: Fence) {
-  <th scope="col" class.present={place == planning.present}>
+  <th
+    scope="col"
+    class.present={place == planning.present}
+    class.previewed={place == planning.previewed}
+  >
     <button
       id="column-{place}"
       class="plain"
       tabindex={if place == planning.tab_stop { 0 } else { -1 }}
       aria-current={place == planning.present}
       on.focus={planning.focus(place)}
-      on.blur={planning.focus(none)}
+      on.blur={planning.blur()}
+      on.pointerenter={planning.point_at(place)}
+      on.pointermove={planning.move_pointer(place)}
+      on.pointerleave={planning.point_at(none)}
       on.click={planning.choose(place)}
     >
       "{setting.slant}° "
@@ -121,7 +128,16 @@ view SideRow(row: Row, number: Int, columns: List<Column>) {
 
 // A pointer can press any cell of a column. The keyboard and screen readers have its heading.
 view Slot(place: Size, children: view(), ...div) {
-  <td class.present={place == planning.present}>
-    <div role="presentation" on.click={planning.choose(place)} ...>children()</div>
+  <td class.present={place == planning.present} class.previewed={place == planning.previewed}>
+    <div
+      role="presentation"
+      on.pointerenter={planning.point_at(place)}
+      on.pointermove={planning.move_pointer(place)}
+      on.pointerleave={planning.point_at(none)}
+      on.click={planning.choose(place)}
+      ...
+    >
+      children()
+    </div>
   </td>
 }

@@ -1,31 +1,9 @@
-import test_tabs { BrowserTab, css, open_tab, role }
-import ../playing { add_fences, choose, fences, open_game, point, set_mold, toggle_chart }
+import test_tabs { BrowserTab, css, role }
+import ../charting { cell_under, headings, is_open, marked, open_as_newcomer, open_chart, rows }
+import ../playing { choose, fences, open_game, point, set_mold, toggle_chart }
 import ../rules/samples { crowded_mold }
 
 with test_tabs
-
-fn open_as_newcomer() -> BrowserTab {
-  tab = open_tab("/")
-  tab.set_frame_rate(4)
-  tab
-}
-
-fn open_chart(title: Str, slants: [Int], number: Int) -> BrowserTab {
-  tab = open_game(title: title)
-  add_fences(tab, slants)
-  toggle_chart(tab, number)
-  tab
-}
-
-fn is_open(tab: BrowserTab) -> Bool { tab.count(role(:table)) == 1 }
-
-fn headings(tab: BrowserTab) -> List<Text> { tab.texts(css(".chart thead th:not(.stub)")) }
-
-fn marked(tab: BrowserTab) -> List<Text> { tab.texts(css(".chart [aria-current=true]")) }
-
-fn rows(tab: BrowserTab) -> List<Text> {
-  tab.texts(css(".chart tbody th")).map(text => text.replace(" angles", ""))
-}
 
 fn cells(tab: BrowserTab, row: Int) -> List<Text> {
   tab.texts(css(".chart tbody tr:nth-child({row}) td"))
@@ -157,11 +135,6 @@ test "the chart follows a reshaping, in another tab or this one, and needs no pa
   expect tab.has_text(css(".order"), "Five fences can't pack it.")
   expect rows(tab) == ["A 41", "B 29", "C 80", "D 106", "E 57", "F 47"]
   expect under(tab, "75° up").ends_with(", 4, 117")
-}
-
-fn cell_under(tab: BrowserTab, heading: Str, row: Str) -> Text {
-  place = headings(tab).find(heading) else panic("it has a column")
-  css(".chart {row} td:nth-child({place + 2})")
 }
 
 test "the keyboard fills the gap in the Heart's line, and a batch then earns gold" {

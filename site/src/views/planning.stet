@@ -1,8 +1,10 @@
 // Which station's chart is open, and where the player is in it. None of this is saved.
 import widgets/list_keys
 import ../game
+import ../rules/braid
 import ../rules/chart
-import ../rules/line { Station }
+import ../rules/fence { Fence }
+import ../rules/line { Line, Station }
 
 pub var charted: Station? = none
 
@@ -14,27 +16,69 @@ pub live present: Size? = chart.settings.find(try game.built.stations[try @chart
 // Tab stops at just one column, and the arrow keys go on from there.
 pub live tab_stop: Size = @focused else @present else 0
 
+// The column that's under the pointer, and the one that the keys have reached. Whichever the player
+// moved last is previewed.
+var pointed: Size? = none
+var reached: Size? = none
+pub live previewed: Size? = if @reached is none { @pointed } else { @reached }
+
+pub data Preview { station: Station, setting: Fence }
+
+pub live preview: Preview? = Preview {
+  station: try @charted,
+  setting: chart.settings[try @previewed],
+}
+
+// What the braid shows. All else goes by the fences that are built.
+pub live braided: Line = match @preview {
+  some(shown) => game.built.with_fence(shown.station, shown.setting)
+  none => game.built
+}
+
+pub live strands = braid.strands(game.piece, @braided.fences())
+
 pub fn toggle(station: Station) {
-  if @charted == station { close() } else { @charted = station }
+  if @charted == station { close() } else { show(station) }
 }
 
 // The focus goes back to the chart's button, unless the player has taken it somewhere else.
 pub fn close() {
-  station = @charted.take() else return
-  @focused = none
-  if not Window.find(".chart:focus-within", "id").is_empty() {
-    Window.focus("open-chart-{station}")
-  }
+  station = @charted else return
+  show(none)
+  if is_on_page(".chart:focus-within") { Window.focus("open-chart-{station}") }
 }
 
-pub fn focus(place: Size?) { @focused = place }
+fn is_on_page(selector: Str) -> Bool { not Window.find(selector, "id").is_empty() }
+
+fn show(station: Station?) {
+  @charted = station
+  (@focused, @pointed, @reached) = (none, none, none)
+}
+
+// This is also called when a column scrolls under a pointer that's at rest.
+pub fn point_at(place: Size?) { @pointed = place }
+
+pub fn move_pointer(place: Size) { (@pointed, @reached) = (place, none) }
+
+// A column that a click or a tap has focused is previewed only while it's pointed at.
+pub fn focus(place: Size) {
+  @focused = place
+  if is_on_page(".chart :focus-visible") { reach(place) }
+}
+
+pub fn blur() { (@focused, @reached) = (none, none) }
+
+fn reach(place: Size) { (@pointed, @reached) = (none, place) }
 
 pub fn press_key(event: KeyEvent) {
   if event.alt or event.ctrl or event.meta { return }
   move = list_keys.move_for(event.key, :row) else return
   event.prevent_default()
   next = list_keys.item_after(move, @focused else @present, chart.settings.size, :stop, _ => true)
-  if next is some(place) { Window.focus("column-{place}") }
+  if next is some(place) {
+    reach(place)
+    Window.focus("column-{place}")
+  }
 }
 
 pub fn choose(place: Size) {

@@ -1,0 +1,31 @@
+// Steps that the chart's tests share.
+import test_tabs { BrowserTab, css, open_tab, role }
+import ./playing { add_fences, open_game, toggle_chart }
+
+pub fn open_as_newcomer() -> BrowserTab {
+  tab = open_tab("/")
+  tab.set_frame_rate(4)
+  tab
+}
+
+pub fn open_chart(title: Str, slants: [Int], number: Int) -> BrowserTab {
+  tab = open_game(title: title)
+  add_fences(tab, slants)
+  toggle_chart(tab, number)
+  tab
+}
+
+pub fn is_open(tab: BrowserTab) -> Bool { tab.count(role(:table)) == 1 }
+
+pub fn headings(tab: BrowserTab) -> List<Text> { tab.texts(css(".chart thead th:not(.stub)")) }
+
+pub fn marked(tab: BrowserTab) -> List<Text> { tab.texts(css(".chart [aria-current=true]")) }
+
+pub fn rows(tab: BrowserTab) -> List<Text> {
+  tab.texts(css(".chart tbody th")).map(text => text.replace(" angles", ""))
+}
+
+pub fn cell_under(tab: BrowserTab, heading: Str, row: Str) -> Text {
+  place = headings(tab).find(heading) else panic("it has a column")
+  css(".chart {row} td:nth-child({place + 2})")
+}

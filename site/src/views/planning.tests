@@ -1,0 +1,129 @@
+import test_tabs { BrowserTab, css, wait }
+import ../charting { cell_under, is_open, marked, open_as_newcomer, open_chart }
+import ../playing { color, counts, fences, toggle_chart }
+
+with test_tabs
+
+fn previews(tab: BrowserTab) -> List<Text> { tab.texts(css(".preview strong")) }
+
+// The braid's words, and a sample of its pixels from among the ropes and their labels.
+fn braid_of(tab: BrowserTab) -> List<Text> {
+  pixels = List
+    .filled_by(12, step => 20.0 + 24.0 * F64(step))
+    .flat_map(y => { [700.0, 1064.0].map(x => color(tab, "#braid", x, y)) })
+
+  [tab.name_of(css("#braid"))] + tab.texts(css(".exception")) + pixels
+}
+
+test "pointing at a column shows the braid that building it would, until the pointer leaves" {
+  set_time_limit(120s)
+  tab = open_chart("Drop", [20], 2)
+  tab.type("Trial piece's angle", "50")
+  before = braid_of(tab)
+  tab.hover(cell_under(tab, "45° up", "tbody tr:first-child"))
+  expect previews(tab) == ["Preview: 45° up at station 2"] and fences(tab) == ["20° down"]
+  expect tab.name_of(css("#braid")).ends_with("then 2, then 2. 177 of 360 packed.")
+  expect tab.has_text(css(".exception"), "183 starting angles around")
+  expect tab.has_text(css(".exception"), "side A → B, and arrive 142° off.")
+  foretold = braid_of(tab)
+  tab.hover(css(".chart tbody tr:first-child th"))
+  expect previews(tab) == [] and braid_of(tab) == before
+  playing.add_fence(tab, 2, -45)
+  expect previews(tab) == [] and braid_of(tab) == foretold and foretold[2..] != before[2..]
+}
+
+test "a batch rides on through a preview, and goes by the fences that are built" {
+  set_time_limit(120s)
+  tab = open_chart("Drop", [20], 2)
+  (saved, trial) = (tab.stored(:local, "every-chocolate"), tab.texts(css(".trial span")))
+  tab.click("Hint")
+  hint = tab.texts(css(".hint p"))
+  tab.click("Run a batch of 12")
+  tab.hover("70° up")
+  expect tab.name_of(css("#braid")).ends_with(" 360 of 360 packed.")
+  expect tab.has_text(css(".exception"), "No exceptions.")
+  expect tab.name_of(css(".belt")) == "The belt, with 1 fence"
+  expect tab.texts(css(".trial span")) == trial
+  expect hint.size == 1 and tab.texts(css(".hint p")) == hint and tab.is_enabled("Hint")
+  wait(12s)
+  expect previews(tab) == ["Preview: 70° up at station 2"]
+  expect counts(tab) == [0, 12, 0] and tab.count(css(".medal")) == 0
+  expect saved is not none and tab.stored(:local, "every-chocolate") == saved
+  tab.reload()
+  expect fences(tab) == ["20° down"] and not is_open(tab)
+}
+
+test "opening, previewing and closing save nothing, and leave a full box as it is" {
+  set_time_limit(120s)
+  tab = open_as_newcomer()
+  tab.click("Flip fence 2")
+  playing.run_whole_batch(tab)
+  saved = tab.stored(:local, "every-chocolate")
+  for number in 1..=5 {
+    toggle_chart(tab, number)
+    tab.hover("80° down")
+    tab.press("left")
+  }
+
+  tab.press("escape")
+  expect counts(tab) == [12, 0, 0] and tab.name_of(css(".medal")) == "Gold star"
+  expect tab.stored(:local, "every-chocolate") == saved
+}
+
+test "the keys preview until the focus leaves the columns, or the chart closes" {
+  set_time_limit(120s)
+  tab = open_as_newcomer()
+  tab.press_in("Chart for station 2", "enter")
+  expect previews(tab) == []
+  tab.press("home")
+  tab.press("right")
+  expect previews(tab) == ["Preview: 75° up at station 2"] and marked(tab) == ["45° down"]
+  tab.press("shift+tab")
+  expect previews(tab) == [] and tab.has_text(css(".exception"), "180° off")
+  tab.press("tab")
+  tab.press("home")
+  expect tab.has_text(css(".exception"), "No exceptions.")
+  tab.press("escape")
+  expect tab.has_text(css(".exception"), "180° off")
+  tab.press("enter")
+  expect is_open(tab) and previews(tab) == []
+}
+
+test "the pointer and the keys take turns, and a click or a tap leaves no preview behind" {
+  set_time_limit(120s)
+  tab = open_as_newcomer()
+  toggle_chart(tab, 2)
+  tab.click("30° up")
+  tab.hover(css(".exception"))
+  expect previews(tab) == [] and tab.is_focused("30° up")
+  tab.hover("60° down")
+  tab.press("right")
+  expect previews(tab) == ["Preview: 25° up at station 2"]
+  tab.hover("65° down")
+  expect previews(tab) == ["Preview: 65° down at station 2"]
+  tab.hover(css(".exception"))
+  expect previews(tab) == []
+  tab.tap("70° down")
+  expect previews(tab) == [] and fences(tab) == ["70° down"]
+}
+
+test "closing the chart under the pointer ends the preview" {
+  set_time_limit(120s)
+  tab = open_as_newcomer()
+  toggle_chart(tab, 2)
+  tab.hover("30° up")
+  tab.press("escape")
+  expect tab.has_text(css(".exception"), "180° off") and tab.count(css(".preview")) == 0
+}
+
+test "a preview keeps up with another tab, and a choice keeps that tab's fences" {
+  set_time_limit(120s)
+  (tab, other) = (open_chart("Drop", [20], 2), open_as_newcomer())
+  tab.hover("70° up")
+  other.click("Flip fence 1")
+  expect previews(tab) == ["Preview: 70° up at station 2"]
+  expect tab.name_of(css("#braid")).ends_with("then 2. 183 of 360 packed.")
+  expect fences(other) == ["20° up"]
+  tab.click("70° up")
+  expect fences(other) == ["20° up", "70° up"] and not is_open(other)
+}
