@@ -59,7 +59,7 @@ h1 em { color: var(--gold) }
 
 /* The cards down the side */
 .workshop { display: grid; grid-template-columns: 250px minmax(0, 1fr); gap: 12px; padding: 0 }
-.workshop > aside { display: flex; flex-direction: column; gap: 12px }
+.workshop > aside { position: sticky; top: 12px; display: flex; flex-direction: column; align-self: start; gap: 12px }
 .workshop > aside > section { padding: 14px 16px; border-radius: 14px; background: var(--panel) }
 .order canvas { display: block; width: 190px; aspect-ratio: 1; margin: 0 auto 6px }
 .order header { display: flex; align-items: center; justify-content: space-between; gap: 8px }
@@ -154,7 +154,7 @@ dialog { background: var(--panel) }
 .chart header { display: flex; flex-wrap: wrap; align-items: baseline; gap: 0 14px; margin: 0 4px 4px }
 .chart h3 { margin: 0; font: 600 1.05rem var(--font-heading) }
 .chart header p { color: var(--faint); font-size: 0.8rem }
-.chart .grid { position: relative; overflow-x: auto; overscroll-behavior-x: contain }
+.chart .grid { position: relative; overflow-x: auto; overscroll-behavior-x: contain; scroll-padding-inline-start: 76px }
 .chart table { width: 100%; min-width: 860px; margin: 0; table-layout: fixed; border-collapse: separate; border-spacing: 0 }
 .chart tr { background: none }
 
@@ -216,4 +216,9 @@ dialog { background: var(--panel) }
   .swipe-note { display: block; grid-row: 3 }
   .bench { grid-row: 4 }
   .exception { position: sticky; left: 0; max-width: calc(100vw - 20px); min-height: 3lh }
+  .preview + .exception { min-height: calc(3lh + 6px) }
+}
+
+@media (max-width: 360px) {
+  .preview + .exception { min-height: calc(4lh + 6px) }
 }

@@ -33,7 +33,7 @@ pub view PreviewNote() {
       if planning.preview is some(shown) {
         <strong>"Preview: {words.setting(shown.setting)} at station {shown.station + 1}"</strong>
       } else {
-        "Point at a column to try it here. Press one to build it."
+        "Point at a column to try it, or press to build."
       }
     </p>
   }

@@ -1,5 +1,7 @@
 // The chart of what each setting of one station would do.
+import browser
 import icons { Icon }
+import page
 import ../game
 import ../paint/diagram
 import ../rules/chart { Chart, Column, Row }
@@ -28,12 +30,21 @@ pub view OpenChart() {
 view StationChart(station: Station) {
   live shown = Chart(game.piece, game.built, station)
 
+  // A chart that's in view stays so when it gains rows.
+  task keep_in_view {
+    restart on @shown.rows.size
+
+    box = page.rect("#chart") else return
+    if box.y + box.height <= F64(Window.size().1) + 1.0 { Window.scroll_into_view("chart") }
+  }
+
   <section
     id="chart"
     class="chart"
     tabindex="-1"
     aria-labelledby="chart-title"
     autofocus
+    on.mount={await bring_into_view()}
     on.keydown={planning.press_key(event)}
   >
     <header>
@@ -80,6 +91,14 @@ view StationChart(station: Station) {
   </section>
 }
 
+// The braid is just above the chart, so it stays in view too. A chart that's too wide for the
+// screen starts at the present setting.
+fn bring_into_view() {
+  await next_draw()
+  if planning.present is some(place) { Window.scroll_into_view("column-{place}") }
+  Window.scroll_into_view("chart")
+}
+
 view Heading(place: Size, setting: Fence) {
   <th
     scope="col"
@@ -93,9 +112,8 @@ view Heading(place: Size, setting: Fence) {
       aria-current={place == planning.present}
       on.focus={planning.focus(place)}
       on.blur={planning.blur()}
-      on.pointerenter={planning.point_at(place)}
-      on.pointermove={planning.move_pointer(place)}
-      on.pointerleave={planning.point_at(none)}
+      on.pointermove={planning.point_at(place)}
+      on.pointerleave={planning.point_away()}
       on.click={planning.choose(place)}
     >
       "{setting.slant}° "
@@ -131,9 +149,8 @@ view Slot(place: Size, children: view(), ...div) {
   <td class.present={place == planning.present} class.previewed={place == planning.previewed}>
     <div
       role="presentation"
-      on.pointerenter={planning.point_at(place)}
-      on.pointermove={planning.move_pointer(place)}
-      on.pointerleave={planning.point_at(none)}
+      on.pointermove={planning.point_at(place)}
+      on.pointerleave={planning.point_away()}
       on.click={planning.choose(place)}
       ...
     >

@@ -1,6 +1,7 @@
-import test_tabs { BrowserTab, css, role }
+import test_tabs { BrowserTab, css, role, wait }
 import ../charting { cell_under, headings, is_open, marked, open_as_newcomer, open_chart, rows }
 import ../playing { choose, fences, open_game, point, set_mold, toggle_chart }
+import ../rules/mold { Mold }
 import ../rules/samples { crowded_mold }
 
 with test_tabs
@@ -194,4 +195,68 @@ test "choosing the present setting changes nothing, so a batch rides on" {
   tab.click("Run a batch of 12")
   tab.click("45° down")
   expect tab.is_visible("Skip to the end") and tab.stored_keys(:local) == []
+}
+
+fn is_in_window(tab: BrowserTab, selector: Str, width: F64, height: F64) -> Bool {
+  tab.bounding_boxes(css(selector)).all(box => {
+    box.x > -1.0
+      and box.x + box.width < width + 1.0
+      and box.y > -1.0
+      and box.y + box.height < height + 1.0
+  })
+}
+
+fn sees_chart_and_braid(tab: BrowserTab) -> Bool {
+  is_in_window(tab, ".chart table, .preview, .exception, #braid, .order canvas", 1280.0, 800.0)
+}
+
+test "at 1280 by 800 the chart, the braid and the card's letters are in view, with any rows" {
+  set_time_limit(120s)
+  tab = open_chart("Your own", [20], 2)
+  expect sees_chart_and_braid(tab)
+  tab.click("Reshape it")
+  set_mold(tab, Mold { lengths: [87, 85, 86, 84, 87, 81, 80, 84], across: 3, down: 0 })
+  tab.click("Done")
+  expect rows(tab).size == 8 and sees_chart_and_braid(tab)
+  tab.reload()
+  toggle_chart(tab, 5)
+  expect sees_chart_and_braid(tab)
+}
+
+test "a preview's longer sentence doesn't move the chart under the pointer" {
+  set_time_limit(300s)
+  tab = open_game(title: "Shell")
+  tab.resize(each(320, 390, 930), 800)
+  playing.add_fences(tab, [20, 75, 30, 25, -20])
+  toggle_chart(tab, 2)
+  before = tab.bounding_box(css(".chart"))
+  expect tab.has_text(css(".exception"), "No exceptions.")
+  tab.press("home")
+  expect tab.has_text(css(".exception"), "The stubborn exception")
+  expect tab.bounding_box(css(".chart")) == before
+}
+
+test "on a phone the chart scrolls by itself, and neither its letters nor the focus are lost" {
+  set_time_limit(120s)
+  tab = open_as_newcomer()
+  tab.resize(390, 800)
+  toggle_chart(tab, 2)
+  expect is_in_window(tab, ".chart, .stub, .present", 390.0, 800.0)
+  expect not tab.overflows_horizontally(css("html"))
+  for key in ["end", "home"] + times(12, "right") + times(10, "left") {
+    tab.press(key)
+    stub = tab.bounding_box(css("tbody .stub"))
+    expect tab.bounding_box(css(":focus")).x > stub.x + stub.width - 1.0
+    expect is_in_window(tab, ".stub, :focus", 390.0, 800.0)
+  }
+}
+
+// The button is at the foot of the screen, which is where the chart then scrolls to.
+test "a double click on a chart's button builds nothing" {
+  set_time_limit(120s)
+  tab = open_as_newcomer()
+  tab.resize(1280, 560)
+  tab.double_click("Chart for station 3")
+  wait(1s)
+  expect fences(tab) == ["45° down"]
 }

@@ -55,10 +55,10 @@ fn show(station: Station?) {
   (@focused, @pointed, @reached) = (none, none, none)
 }
 
-// This is also called when a column scrolls under a pointer that's at rest.
-pub fn point_at(place: Size?) { @pointed = place }
+// The pointer has to move, since opening a chart can scroll a column under one that's at rest.
+pub fn point_at(place: Size) { (@pointed, @reached) = (place, none) }
 
-pub fn move_pointer(place: Size) { (@pointed, @reached) = (place, none) }
+pub fn point_away() { @pointed = none }
 
 // A column that a click or a tap has focused is previewed only while it's pointed at.
 pub fn focus(place: Size) {
@@ -78,6 +78,7 @@ pub fn press_key(event: KeyEvent) {
   if next is some(place) {
     reach(place)
     Window.focus("column-{place}")
+    Window.scroll_into_view("column-{place}")
   }
 }
 
