@@ -54,10 +54,7 @@ pub fn Diagram.paint(self, pen: Pen, trial_start: Angle) {
   @paint_ropes(pen, gathered)
   @paint_goal(pen, gathered)
   @paint_trial(pen, trial_start)
-  for crossing in @crossings {
-    for rope in crossing.ropes { @paint_knot(pen, crossing.knot(rope), rope) }
-  }
-
+  for crossing in @crossings { @paint_knots(pen, crossing) }
   @paint_ends(pen)
 }
 
@@ -121,11 +118,16 @@ fn Diagram.paint_trial(self, pen: Pen, start: Angle) {
   ink.disc(pen, path[0], 4.0, "white")
 }
 
-fn Diagram.paint_knot(self, pen: Pen, position: Vector, rope: Rope) {
-  @paint_token(pen, position, rope.passage.heading, ink.panel)
-  tag = position + at(21.0, -10.0)
-  ink.disc(pen, tag, 9.0, ink.panel)
-  ink.label(pen, words.side_name(@piece, rope.passage.side), tag, ink.cream, size: 14)
+// The letters go on last, so that no knot hides one.
+fn Diagram.paint_knots(self, pen: Pen, crossing: Crossing) {
+  for rope in crossing.ropes {
+    @paint_token(pen, crossing.knot(rope), rope.passage.heading, ink.panel)
+  }
+
+  for (side, place) in crossing.tags() {
+    ink.disc(pen, place, plait.tag_radius, ink.panel)
+    ink.label(pen, words.side_name(@piece, side), place, ink.cream, size: 14)
+  }
 }
 
 data End { heading: Angle, text: Text, color: Text }

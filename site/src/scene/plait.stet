@@ -3,6 +3,7 @@ import math { tau }
 import ../rules/angle { Angle }
 import ../rules/braid { Rope, Strand }
 import ../rules/line { Line }
+import ../rules/piece { Side }
 import ./floor
 import ./vector { Vector, at, ease, mix }
 
@@ -17,6 +18,7 @@ const knot_after = 34.0
 
 const twist_length = 46.0
 const label_height = 28.0
+pub const tag_radius = 9.0
 
 // Facing forward is in the middle.
 pub fn row(signed_degrees: Int) -> F64 { height / 2.0 + F64(signed_degrees) * units_per_degree }
@@ -37,6 +39,15 @@ pub fn Crossing.end(self) -> F64 { @x + bend_after }
 
 pub fn Crossing.knot(self, rope: Rope) -> Vector {
   at(@x + knot_after, row_of(rope.passage.heading))
+}
+
+// Where each rope's letter goes: beside its knot, or as near as the other letters allow.
+pub fn Crossing.tags(self) -> List<(Side, Vector)> {
+  ropes = @ropes.sorted_by(rope => angle.signed(rope.passage.heading))
+  rows = spread(ropes.map(rope => @knot(rope).y), 0, apart: 2.0 * tag_radius)
+  List.filled_by(ropes.size, number => {
+    (ropes[number].passage.side, at(@x + knot_after + 21.0, rows[number] - 10.0))
+  })
 }
 
 // A strand's height, and how far toward the viewer it is as it winds around the others in its rope.
@@ -75,20 +86,16 @@ pub fn thread(all: [Crossing], strand: Int, start: Angle, end: F64) -> List<Vect
 
 // Moves rows apart where their labels would overlap. They're given from the top down, and the one
 // at `anchor` moves only if others would be pushed off the picture.
-pub fn spread(take rows: List<F64>, anchor: Int) -> List<F64> {
-  for number in reverse 0..anchor {
-    rows[number] = min(rows[number], rows[number + 1] - label_height)
-  }
+pub fn spread(take rows: List<F64>, anchor: Int, apart: F64 = label_height) -> List<F64> {
+  for number in reverse 0..anchor { rows[number] = min(rows[number], rows[number + 1] - apart) }
 
   rows[0] = max(rows[0], row(-180))
-  for number in 1..rows.size {
-    rows[number] = max(rows[number], rows[number - 1] + label_height)
-  }
+  for number in 1..rows.size { rows[number] = max(rows[number], rows[number - 1] + apart) }
 
   var limit = row(180)
   for number in reverse 0..rows.size {
     rows[number] = min(rows[number], limit)
-    limit = rows[number] - label_height
+    limit = rows[number] - apart
   }
 
   rows

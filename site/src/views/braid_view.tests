@@ -1,5 +1,6 @@
 import test_tabs { css, wait }
-import ../playing { add_fence, color, open_game }
+import ../playing { add_fence, color, open_game, set_mold }
+import ../rules/samples { crowded_mold }
 
 with test_tabs
 
@@ -93,5 +94,19 @@ test "the belt shows the trial piece at its angle, and holds it still for reduce
     tab.type("Trial piece's angle", degrees)
     wait(1s)
     expect color(tab, ".belt", 119.0, 224.0) == "#eebf5c" and color(tab, ".belt", x, y) < "#70"
+  }
+}
+
+// After 20° down, B's knot is at 249, 73 and A's is only 3 below it.
+test "all six letters of a crowded mold are painted after the first fence" {
+  set_time_limit(120s)
+  tab = open_game(title: "Your own")
+  add_fence(tab, 1, 20)
+  tab.click("Reshape it")
+  set_mold(tab, crowded_mold)
+  tab.click("Done")
+  for y in [28.0, 63.0, 81.0, 117.0, 162.0, 197.0] {
+    across = List.filled_by(11, step => color(tab, "#braid", 265.0 + F64(step), y))
+    expect across.any(it => it > "#c0") and across.any(it => it == "#2b1a15")
   }
 }
