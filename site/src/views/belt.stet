@@ -17,6 +17,13 @@ live trial = Route(game.piece, game.built, game.trial_start)
 // A belt that's too wide for the screen would cut off an instruction that's painted on it, so then
 // the style sheet shows this paragraph in its place.
 pub view Belt() {
+  task show_the_hopper {
+    restart on game.kind
+
+    await next_draw()
+    document.element("div.bench").scroll_left = 0.0
+  }
+
   <p class="instruction">{words.instruction}</p>
   <canvas
     class="belt"

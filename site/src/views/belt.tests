@@ -1,5 +1,6 @@
 import test_tabs { BoundingBox, BrowserTab, css, open_tab, wait }
-import ../playing { color, counts }
+import ../charting { rows }
+import ../playing { choose, color, counts, run_whole_batch, toggle_chart }
 
 with test_tabs
 
@@ -113,4 +114,46 @@ test "a screen that fits the whole belt isn't scrolled, and has its instruction 
   }
 
   expect counts(tab) == [0, 12, 0]
+}
+
+// The hopper reaches from 0, 182 to 86, 266, unless the fences move it up or down the belt.
+fn sees_the_hopper(tab: BrowserTab, screen: Screen) -> Bool {
+  belt = tab.bounding_box(css(".belt"))
+  unit = belt.width / 1280.0
+  y = belt.y + 182.0 * unit
+  is_in_view(tab, screen, BoundingBox { x: belt.x, y, width: 86.0 * unit, height: 84.0 * unit })
+}
+
+test "on a phone, a newcomer fills the box from the chart, and Next shows the hopper" {
+  set_time_limit(120s)
+  tab = open_on(phone)
+  toggle_chart(tab, 2)
+  expect not is_in_view(tab, phone, tab.bounding_box("80° up"))
+  tab.scroll_by(css(".chart .grid"), -2000.0, 0.0)
+  wait(500ms)
+  expect ["80° up", css("tbody th")].all(part => is_in_view(tab, phone, tab.bounding_box(part)))
+  tab.tap("80° up")
+  run_whole_batch(tab)
+  expect counts(tab) == [12, 0, 0] and sees_the_box(tab, phone) and not sees_the_hopper(tab, phone)
+  tab.click("Next: Drop")
+  wait(250ms)
+  expect sees_the_hopper(tab, phone) and rows(tab) == ["A 183", "B 177"]
+}
+
+test "on any screen that's too narrow, another chocolate brings back the hopper, and the same one doesn't" {
+  set_time_limit(300s)
+  (width, height) = each((320, 568), (667, 375), (820, 1100))
+  screen = Screen { width, height }
+  tab = open_on(screen)
+  tab.click("Flip fence 2")
+  run_whole_batch(tab)
+  tab.click("Next: Drop")
+  wait(250ms)
+  expect sees_the_hopper(tab, screen)
+  run_whole_batch(tab)
+  for (title, is_back) in [("Drop", false), ("Fish", true)] {
+    choose(tab, title)
+    wait(250ms)
+    expect (tab.bounding_box(css(".belt")).x == tab.bounding_box(css(".bench")).x) == is_back
+  }
 }
