@@ -28,3 +28,12 @@ pub fn Line.with_fence(take self, station: Station, setting: Fence) -> Line {
   @stations[station] = setting
   self
 }
+
+pub proof fn goes_between(built: Line, station: Station, setting: Fence) {
+  claim built.with_fence(station, setting).fences()
+    == built.fences_before(station) + [setting] + built.fences_after(station)
+
+  spec (before, after) = (built.stations[..station], built.stations[station + 1..])
+  prove built.with_fence(station, setting).stations[..station_count]
+    == before + [some(setting)] + after
+}

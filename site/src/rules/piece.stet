@@ -37,11 +37,13 @@ pub fn Piece.rests_on(self, side: Side) -> Bool {
 pub fn Piece.sides(self) -> List<Side> {
   claim every side in 0..360 { result.has(side) == @rests_on(side) }
   claim result.size > 0
+  claim result.all_distinct(side => side)
 
   proof angle.no_angle_is_missing()
 
   // There's a side, since a piece settles somewhere.
   prove @rests_on(@settle(0))
+  prove angle.every_angle.all_distinct(side => side)
   angle.every_angle.filter(side => @rests_on(side))
 }
 
