@@ -1,4 +1,6 @@
 // Which station's chart is open, and where the player is in it. None of this is saved.
+//
+// The fences and the stars change only by way of Storage, so only `choose` may use that.
 import widgets/list_keys
 import ../game
 import ../rules/braid
@@ -38,11 +40,15 @@ pub live braided: Line = match @preview {
 pub live strands = braid.strands(game.piece, @braided.fences())
 
 pub fn toggle(station: Station) {
+  claim never uses Storage
+
   if @charted == station { close() } else { show(station) }
 }
 
 // The focus goes back to the chart's button, unless the player has taken it somewhere else.
 pub fn close() {
+  claim never uses Storage
+
   station = @charted else return
   show(none)
   if is_on_page(".chart:focus-within") { Window.focus("open-chart-{station}") }
@@ -56,21 +62,37 @@ fn show(station: Station?) {
 }
 
 // The pointer has to move, since opening a chart can scroll a column under one that's at rest.
-pub fn point_at(place: Size) { (@pointed, @reached) = (place, none) }
+pub fn point_at(place: Size) {
+  claim never uses Storage
 
-pub fn point_away() { @pointed = none }
+  (@pointed, @reached) = (place, none)
+}
+
+pub fn point_away() {
+  claim never uses Storage
+
+  @pointed = none
+}
 
 // A column that a click or a tap has focused is previewed only while it's pointed at.
 pub fn focus(place: Size) {
+  claim never uses Storage
+
   @focused = place
   if is_on_page(".chart :focus-visible") { reach(place) }
 }
 
-pub fn blur() { (@focused, @reached) = (none, none) }
+pub fn blur() {
+  claim never uses Storage
+
+  (@focused, @reached) = (none, none)
+}
 
 fn reach(place: Size) { (@pointed, @reached) = (none, place) }
 
 pub fn press_key(event: KeyEvent) {
+  claim never uses Storage
+
   if event.alt or event.ctrl or event.meta { return }
   move = list_keys.move_for(event.key, :row) else return
   event.prevent_default()
