@@ -50,6 +50,15 @@ The proofs hold for any shape and any fences, in whole degrees. They're about th
 - Proved: at every fence each strand is in exactly one rope, and leaves as that rope says. A rope counts its strands' angles, the counts make 360, and strands that have merged never part.
 - Only tested: putting each fence's ropes under that fence, the total of packed angles, the angle that a strand is said to be "around", the green line, and the labels at the ropes' ends, which give each miss and keep clear of each other and of the edges.
 
+**The chart tells the truth.**
+- Proved: there's a column for every setting, and a row for every side. Build a column's fence, and each row's count is the number of starting angles that belong to it. Every one of them settles on its cell's side, and is packed just if the cell is ticked. The totals are the number of sides that pieces then leave that fence on, and the number of the 360 angles that are packed.
+- Proved: a cell is true of any piece that leaves the nearest earlier fence on its row's side, whatever comes before that. So a dimmed row is true too.
+- Only tested: the order of the columns, the letter that names a side, that the page shows those figures and keeps up with changes, that a preview is the braid of its line, and that choosing a column builds that fence.
+
+**Looking changes nothing.**
+- Proved: the functions that open and close a chart, point at a column and move among the columns never use the browser's storage, where the fences and stars are kept.
+- Only tested: that the chart's controls call just those until a column is chosen, and that a batch, a hint and the trial piece are left alone.
+
 **Par is the fewest fences that pack every angle.**
 - Proved: some line of that many fences packs all 360, and no shorter one does. There's no par just when no line of up to five would do it.
 - Proved: there's a hint whenever the line rejects an angle and the piece has a par, and none once the line works.
@@ -66,7 +75,7 @@ The proofs hold for any shape and any fences, in whole degrees. They're about th
 - Proved: the one homemade star that an earlier page saved goes to the mold that's saved with it, and to no other shape. That mold becomes the starred one.
 - Only tested: that the stars outlast a reload and are the same in every tab, that an earlier page's save is read, and when the button is disabled.
 
-Everything else is only tested: reading the fences off their stations in order, the controls, the scrolling, saving, the words and figures on the page, and the motion between the rules' answers, in which no piece cuts through a blade. The drawings are checked at chosen pixels. The limits on a saved fence or mold are checked at run time, as it's read.
+Everything else is only tested: reading the fences off their stations in order, the controls, the scrolling, saving, the words and figures on the page, and the motion between the rules' answers, in which no piece cuts through a blade. The drawings are checked at chosen pixels, and the letters' places on generated molds. The limits on a saved fence or mold are checked at run time, as it's read.
 
 ## What the brief left open
 
@@ -81,16 +90,20 @@ Everything else is only tested: reading the fences off their stations in order, 
 - A mold with no par is told to try fewer flat sides if it has five or more, and otherwise to move its balance point.
 - On a screen that's too narrow for the belt, running a batch or skipping to its end scrolls once, straight away, to the box and the rejects. The belt's instruction then stands above it, and doesn't scroll.
 - On such a screen, choosing another chocolate scrolls the belt back to the hopper.
+- A chart opens under the braid, takes the focus, and scrolls the page as far as it needs to. Where it's too wide, it starts at the present setting. The arrow keys start there too, and stop at the ends.
+- Of the pointer and the keys, whichever moved last has the preview. A pointer that's at rest starts none, and nor does a tap.
+- In a preview, the trial piece keeps its angle, and its dashed thread runs through the previewed braid.
 - Letters that would overlap, on the card or in the braid, move apart and keep their order.
 - A dragged mold is saved when it's let go, and a slider's change at once.
 - A full box earns no star if another tab has changed that chocolate's shape or fences meanwhile.
 
 ## The code
 
-In site/src, rules/ has the rules, scene/ has the geometry and the motion, paint/ draws on the canvases, and views/ has the markup. game.stet holds the state, and rules/proofs/ has the lemmas behind par.
+In site/src, rules/ has the rules, scene/ has the geometry and the motion, paint/ draws on the canvases, and views/ has the markup. game.stet holds the state, apart from the open chart and its preview, which are in views/planning.stet. rules/proofs/ has the lemmas behind par and the chart.
 
-The page uses Stet's look, icons, tabs, dialog, toasts and tooltips. It leaves out these parts:
+The page uses Stet's look, icons, tabs, dialog, toasts, tooltips and list_keys. It leaves out these parts:
+- extra/data_table and its grid, since they sort, select and edit records by the row or the cell. The chart has a fixed order, is pointed at and chosen by the whole column, and needs row headings and totals, so it's a plain table.
 - extra/sortable, since a drag turns a fence and doesn't reorder anything.
 - extra/zoomable, since its drag would compete with a fence's. On a phone the belt scrolls sideways.
 - extra/undo, since only Clear loses more than one fence, and its toast undoes that.
-- widgets/shortcuts, since the only key is Escape, which takes back a drag of a fence or of a mold's handle.
+- widgets/shortcuts, since the only shortcut is Escape, which takes back a drag of a fence or of a mold's handle, or else closes the chart.

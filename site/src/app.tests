@@ -16,6 +16,7 @@ test "the help opens and closes" {
   tab.click("How it works")
   expect tab.has_text(role(:dialog), "balance point")
   expect tab.has_text(role(:dialog), "it must end exactly on the green line.")
+  expect tab.has_text(role(:dialog), "Press Chart under a station")
   tab.click("Back to the belt")
   expect tab.count(role(:dialog)) == 0
 }

@@ -35,6 +35,14 @@ pub view Help() {
         " every batch, so you can't win by luck."
       </p>
       <p>
+        <strong>"The chart."</strong>
+        " Press Chart under a station to see what every slant would do there. A row is the pieces"
+        " that leave the fence before on one side, and a cell is the side that they'd settle on here."
+        " A tick means that they'd be packed, with the later fences as they stand. Rows that share a"
+        " letter merge into one rope. Point at a column, or use the arrow keys, to preview it in the"
+        " braid. Press it, or Enter, to build it. Escape closes the chart."
+      </p>
+      <p>
         <strong>"Stars."</strong>" A full box earns silver, or gold if you used the fewest fences."
       </p>
       <footer>
