@@ -87,6 +87,8 @@ proof fn any_full_turn_will_do(piece: Piece, side: Side, from: Int) {
 
   if from > 0 {
     any_full_turn_will_do(piece, side, from - 1)
+
+    // Moving on a degree loses a direction at one end, and gains the same one at the other.
     catchment_grows(piece, side, from - 1, from + 359)
   }
 }
@@ -138,16 +140,6 @@ spec fn is_among(rows: [Row], count: Int, side: Side) -> Bool {
   any number, row in rows { number < count and row.side == side }
 }
 
-proof fn counts_add(
-  starts: [Angle],
-  a: fn(Angle) -> Bool,
-  b: fn(Angle) -> Bool,
-  either: fn(Angle) -> Bool,
-) {
-  require every start in starts { Int(a(start)) + Int(b(start)) == Int(either(start)) }
-  claim starts.count(a) + starts.count(b) == starts.count(either)
-}
-
 // No angle belongs to two rows, so the ticked rows' counts add up to the angles with a tick.
 proof fn ticks_add_up(
   rows: [Row],
@@ -165,17 +157,7 @@ proof fn ticks_add_up(
     == starts.count(start => is_among(rows, count, side_of(start)) and is_ticked(side_of(start)))
   decreases count
 
-  if count > 0 {
-    ticks_add_up(rows, starts, side_of, is_ticked, count - 1)
-    spec last = rows[count - 1].side
-    prove not is_among(rows, count - 1, last)
-    counts_add(
-      starts,
-      start => is_among(rows, count - 1, side_of(start)) and is_ticked(side_of(start)),
-      start => side_of(start) == last and is_ticked(last),
-      start => is_among(rows, count, side_of(start)) and is_ticked(side_of(start)),
-    )
-  }
+  if count > 0 { ticks_add_up(rows, starts, side_of, is_ticked, count - 1) }
 }
 
 // Whether the rows are counted, and every starting angle has a row and does what its cell says.
