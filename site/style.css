@@ -80,6 +80,7 @@ h1 em { color: var(--gold) }
 
 /* The dialogs */
 dialog { background: var(--panel) }
+.help h2 { outline: none }
 .help p { margin-top: 12px }
 .help strong { color: var(--gold) }
 .kitchen { width: min(700px, 100vw - 24px); max-width: none }

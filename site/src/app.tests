@@ -21,6 +21,13 @@ test "the help opens and closes" {
   expect tab.count(role(:dialog)) == 0
 }
 
+test "on a small phone, the help opens at its beginning" {
+  tab = open_tab("/")
+  tab.resize(320, 568)
+  tab.click("How it works")
+  expect tab.bounding_box(css(".help h2")).y > tab.bounding_box(role(:dialog)).y
+}
+
 test "a newcomer finds one fence, which only needs flipping" {
   tab = open_tab("/")
   expect fences(tab) == ["45° down"] and tab.has_text(css(".exception"), "180° off")

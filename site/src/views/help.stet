@@ -10,7 +10,8 @@ pub view Help() {
   </button>
   if @is_open {
     <dialog.Dialog class="help" aria-label="How it works" on.close={@is_open = false}>
-      <h2>"How it works"</h2>
+      // With the focus on its button, a help that's taller than the screen would open at its end.
+      <h2 tabindex="-1" autofocus>"How it works"</h2>
       <p>
         <strong>"The job."</strong>
         " Chocolates drop onto the belt any way around, and the box takes them only one way."
@@ -39,8 +40,9 @@ pub view Help() {
         " Press Chart under a station to see what every slant would do there. A row is the pieces"
         " that leave the fence before on one side, and a cell is the side that they'd settle on here."
         " A tick means that they'd be packed, with the later fences as they stand. Rows that share a"
-        " letter merge into one rope. Point at a column, or use the arrow keys, to preview it in the"
-        " braid. Press it, or Enter, to build it. Escape closes the chart."
+        " letter merge into one rope, and the totals give the ropes and the angles packed. Point at a"
+        " column, or use the arrow keys, to preview it in the braid. Press it, or Enter, to build it."
+        " Escape closes the chart."
       </p>
       <p>
         <strong>"Stars."</strong>" A full box earns silver, or gold if you used the fewest fences."
