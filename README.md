@@ -6,6 +6,7 @@ A puzzle in a web page. Chocolates drop onto a belt any way around, and the box 
 - Read **the braid**. It shows the 360 starting angles merging at each fence, with the stubborn exception in red. You want one rope, and it must end exactly on the green line. A rejected rope's label says how many degrees off it is.
 - Press **Chart** under a station to see what each of its 26 settings would do. See [The chart](#the-chart).
 - **Run a batch.** A full box earns a silver star, or gold with the fewest fences. There are hints.
+- Press **Same dozen again** to see whether a change helped. See [The same dozen again](#the-same-dozen-again).
 - There are eight chocolates, and a ninth that you mold yourself. The browser keeps your fences and stars. Each homemade shape keeps its own star, and **Back to my starred shape**, in the kitchen, restores the mold that last filled the box.
 
 It's written in Stet, whose pages are experimental. It has been tried only in Chromium.
@@ -13,6 +14,19 @@ It's written in Stet, whose pages are experimental. It has been tried only in Ch
     stet run --watch    # serves the page, and needs Node 22.15 or later
     stet prove          # proves the claims
     stet test           # runs the tests, for which it needs Chromium
+
+## An open question
+
+**Should a repeat be able to win by luck?** A repeat is to keep its angles, but no batch may fill the box unless all 360 would be packed. Those clash when the fences have changed so that they pack the whole dozen, and still reject some other angle. The older rule is kept: in just that case the stubborn exception rides in place of the last piece, 11 are packed, and the verdict says why. That counts as a run of the dozen, whose own last piece comes back once the clash is gone.
+
+## The same dozen again
+
+The button drops the latest batch's pieces once more, in the same order and at the angles that they started at, past the fences as they now stand. Otherwise it's a batch like any other. With the fences unchanged it goes just as the run before did. With others, its last piece needn't be the stubborn exception, but [luck still can't fill the box](#an-open-question).
+
+- A dozen is remembered from the moment that its batch starts, even if that's called off, until **Run a batch of 12** drops a new one. It outlasts any change to the fences, the trial piece and the charts.
+- Choosing another chocolate, changing this one's shape or reloading forgets it. It isn't saved, and other tabs don't share it.
+- The button is disabled when no dozen is remembered, and while a batch is riding.
+- When a repeat is over, its verdict adds "Last time: 6 packed." That's from the most recent earlier run of this dozen that reached its end, watched or skipped. If none did, it adds nothing.
 
 ## The chart
 
@@ -84,11 +98,11 @@ Everything else is only tested: reading the fences off their stations in order, 
 - There's no friction or bouncing, and a piece always has time to settle. One that's balanced exactly on a corner falls clockwise, whichever corner it is.
 - Each fence ends in a curl that lays the settled side along the belt. Fences slide across the belt to meet the pieces, so none is missed.
 - The fillings are uneven, so a balance point needn't be at the middle of its outline.
-- A batch is a dozen pieces at random angles, except that the stubborn exception rides last. Changing a fence or the chocolate calls the batch off, and clears its counts.
+- A new batch is a dozen pieces at random angles, except that the stubborn exception rides last. Changing a fence or the chocolate calls the batch off, and clears its counts.
 - If your own chocolate has no level side, its pockets are turned to the nearest heading that a fence can give it.
 - If fences have been built since a Clear, its Undo replaces them, and offers an Undo of its own.
 - A mold with no par is told to try fewer flat sides if it has five or more, and otherwise to move its balance point.
-- On a screen that's too narrow for the belt, running a batch or skipping to its end scrolls once, straight away, to the box and the rejects. The belt's instruction then stands above it, and doesn't scroll.
+- On a screen that's too narrow for the belt, running a batch, repeating one or skipping to its end scrolls once, straight away, to the box and the rejects. The belt's instruction then stands above it, and doesn't scroll.
 - On such a screen, choosing another chocolate scrolls the belt back to the hopper.
 - A chart opens under the braid, takes the focus, and scrolls the page as far as it needs to. Where it's too wide, it starts at the present setting. The arrow keys start there too, and stop at the ends.
 - Of the pointer and the keys, whichever moved last has the preview. A pointer that's at rest starts none, and nor does a tap.
