@@ -3,7 +3,7 @@ import storage
 import widgets/toasts
 import ./rules/angle { Angle }
 import ./rules/assortment { Kind }
-import ./rules/batch { dozen }
+import ./rules/batch { Batch, dozen }
 import ./rules/braid
 import ./rules/fence { Fence }
 import ./rules/line { Line, Station }
@@ -33,6 +33,9 @@ pub var followed: Angle? = none
 // The latest batch, for as long as the chocolate and the fences are those that it began with.
 pub var current_run: Run? = none
 
+// The batch that was last cleared off the belt, as far as it had got, so that it can be repeated.
+var cleared_away: Batch? = none
+
 pub live own_mold = @saved.value.own_mold
 pub live can_go_back = @saved.value.way_back() is not none
 pub live piece = Piece(@kind.shape(own_mold: @own_mold))
@@ -47,11 +50,16 @@ pub live trial_start = @followed else @exception else awkward_start
 pub live counted = @current_run?.batch
 pub live is_riding = (@counted?.to_come else 0) > 0
 pub live is_box_full = @counted?.filled_the_box() else false
+live latest = if @counted is none { @cleared_away } else { @counted }
+pub live can_repeat = @latest is not none and not @is_riding
 
 // The counts and the verdict are always for the chocolate and the fences on the belt.
 tested claim if @counted is some(counted) {
   counted.piece == @piece and counted.fences == @built.fences()
 }
+
+// A dozen never outlasts its chocolate's shape.
+tested claim if @latest is some(latest) { latest.piece == @piece }
 
 pub fn medal(of: Kind) -> Medal? { @saved.value.medal(of) }
 
@@ -64,7 +72,12 @@ pub fn choose(chosen: Kind) {
 // A batch that's over makes way for the trial piece.
 pub fn follow(start: Angle?) {
   @followed = start
-  if not @is_riding { @current_run = none }
+  if not @is_riding { clear_away_batch() }
+}
+
+fn clear_away_batch() {
+  @cleared_away = @latest
+  @current_run = none
 }
 
 pub fn set_fence(station: Station, to: Fence?) {
@@ -97,6 +110,10 @@ pub fn run_batch() {
   @current_run = Run(@piece, @built, drops)
 }
 
+pub fn repeat_batch() {
+  if @latest is some(earlier) { @current_run = Run.repeat(earlier, @built) }
+}
+
 pub fn skip_to_end() {
   if edit @current_run is some(moving) { moving.finish() }
   award_medal()
@@ -113,7 +130,10 @@ fn award_medal() {
 task call_off_batch {
   restart on @piece.shape, @built
 
-  @current_run = none
+  clear_away_batch()
+
+  // No two chocolates have one shape, so this forgets the dozen when another is chosen too.
+  if @cleared_away?.piece.shape != @piece.shape { @cleared_away = none }
 }
 
 task drive_belt {

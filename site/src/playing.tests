@@ -39,6 +39,11 @@ pub fn run_whole_batch(tab: BrowserTab) {
   tab.click("Skip to the end")
 }
 
+pub fn repeat_whole_batch(tab: BrowserTab) {
+  tab.click("Same dozen again")
+  tab.click("Skip to the end")
+}
+
 // Packed, rejected and to come.
 pub fn counts(tab: BrowserTab) -> List<Int> {
   tab.texts(css(".tally dd")).map(text => text.to_int() else panic("a count is a number"))

@@ -23,8 +23,16 @@ fn bin_position(place: Int) -> Vector {
 pub type Run { pub readonly batch: Batch, pub readonly travel: F64 = 0.0, routes: List<Route> }
 
 pub fn Run.new(piece: Piece, built: Line, drops: [Angle]) -> Run {
-  dropped = Batch(piece, built.fences(), drops)
-  Run { batch: dropped, routes: dropped.riders.map(rider => Route(piece, built, rider.start)) }
+  at_the_hopper(Batch(piece, built.fences(), drops), built)
+}
+
+pub fn Run.repeat(earlier: Batch, built: Line) -> Run {
+  at_the_hopper(earlier.again(built.fences()), built)
+}
+
+fn at_the_hopper(dropped: Batch, built: Line) -> Run {
+  routes = dropped.riders.map(rider => Route(dropped.piece, built, rider.start))
+  Run { batch: dropped, routes }
 }
 
 // Moves the belt on, and counts the pieces that land.

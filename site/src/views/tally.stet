@@ -6,7 +6,7 @@ import ../words
 import ./belt
 
 pub view Tally() {
-  <section class="tally" tabindex="-1">
+  <section id="tally" class="tally" tabindex="-1">
     <button
       class.primary={not game.is_box_full}
       on.click={
@@ -16,6 +16,19 @@ pub view Tally() {
     >
       <Icon name={if game.is_riding { icons.fast_forward } else { icons.play }}/>
       if game.is_riding { "Skip to the end" } else { "Run a batch of {dozen}" }
+    </button>
+    <button
+      disabled={not game.can_repeat}
+      on.click={
+        game.repeat_batch()
+
+        // The button is about to be disabled, which would leave nothing with the focus.
+        Window.focus("tally")
+        belt.show_the_box()
+      }
+    >
+      <Icon name={icons.rotate_ccw}/>
+      "Same dozen again"
     </button>
     <dl>
       <div><dt>"Packed"</dt><dd class="good">"{game.counted?.packed else 0}"</dd></div>
@@ -52,4 +65,5 @@ view Verdict(counted: Batch) {
       "Follow the red strand to see why."
     }
   }
+  if counted.is_over() and counted.last_time is some(packed) { " Last time: {packed} packed." }
 }
