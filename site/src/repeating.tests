@@ -104,6 +104,33 @@ test "a batch that's called off can be repeated, but is never last time" {
   expect counts(tab) == [12, 0, 0] and last_time(tab) == "12 packed."
 }
 
+test "a lucky dozen earns no star when it's repeated, and the verdict says why" {
+  set_time_limit(300s)
+  tab = open_game(title: "Fish")
+  add_fences(tab, [80, 65, -25])
+
+  // With its second fence flipped, this line packs 311 angles, so about one dozen in five is lucky.
+  var packed = 0
+  loop {
+    run_whole_batch(tab)
+    packed = counts(tab)[0]
+    tab.click("Flip fence 2")
+    repeat_whole_batch(tab)
+    expect counts(tab)[1] > 0 and tab.count(css(".medal")) == 0
+    if verdict(tab).contains("luck") { break }
+    tab.click("Flip fence 2")
+  }
+
+  expect counts(tab) == [11, 1, 0]
+  expect verdict(tab)
+    == "1 of 12 didn't fit. The stubborn exception took the last place, so that luck couldn't fill"
+      + " the box. Last time: {packed} packed."
+  tab.click("Flip fence 2")
+  repeat_whole_batch(tab)
+  expect counts(tab)[0] == packed and last_time(tab) == "11 packed."
+  expect not verdict(tab).contains("luck")
+}
+
 test "a new dozen that's called off doesn't inherit the old one's count" {
   tab = open_as_newcomer()
   run_whole_batch(tab)

@@ -131,6 +131,9 @@ pub fn Batch.filled_the_box(self) -> Bool {
   @packed == @riders.size
 }
 
+// Whether the stubborn exception is riding in place of a repeat's own last piece.
+pub fn Batch.has_stand_in(self) -> Bool { @riders.map(rider => rider.start) != @starts }
+
 // How many riders go to the same place ahead of this one, which gives it a pocket or a spot in the
 // bin of its own.
 pub fn Batch.place_of(self, number: Int) -> Int {

@@ -62,6 +62,7 @@ test "luck can't fill the box in a repeat, and the last piece comes back afterwa
   // This fence packs those three, but only 127 of the 360.
   lucky = ended(first.again([down(45)]))
   expect angles(lucky) == [10, 80, 135] and tally(lucky) == (2, 1, 0)
+  expect lucky.has_stand_in() and not first.has_stand_in()
   expect lucky.again([down(45)]).riders == lucky.riders
   expect lucky.again([up(45)]).riders == first.riders and lucky.again([up(45)]).last_time == 2
 }

@@ -59,7 +59,9 @@ view Verdict(counted: Batch) {
     }
   } else {
     "{counted.rejected} of {dozen} didn't fit. "
-    if game.built.fences().is_empty() {
+    if counted.has_stand_in() {
+      "The stubborn exception took the last place, so that luck couldn't fill the box."
+    } else if game.built.fences().is_empty() {
       "Try adding a fence."
     } else {
       "Follow the red strand to see why."
