@@ -71,6 +71,7 @@ h1 em { color: var(--gold) }
 .tally dt { color: var(--faint); font-size: 0.8rem }
 .tally dd { margin: 0; font-size: 1.7rem; font-weight: 700; line-height: 1.1 }
 .verdict { min-height: 2lh; color: var(--faint) }
+.last-time { white-space: nowrap }
 .tools { display: grid; grid-template-columns: 1fr 1fr; gap: 0 8px; outline: none }
 .hint { display: flex; grid-column: 1 / -1; align-items: center; justify-content: space-between; gap: 8px }
 .hint:has(p) { margin-top: 10px }

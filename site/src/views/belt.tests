@@ -88,6 +88,24 @@ test "on any screen that's too narrow, running and skipping show the box, and th
   }
 }
 
+test "on any screen that's too narrow, a repeat shows the box, which stays in view as the verdict grows" {
+  set_time_limit(300s)
+  (width, height) = each((390, 800), (320, 568), (667, 375), (820, 1100))
+  screen = Screen { width, height }
+  tab = open_on(screen)
+  run_whole_batch(tab)
+  for expected in [[0, 12, 0], [12, 0, 0]] {
+    scroll_back(tab)
+    expect not sees_the_box(tab, screen)
+    tab.click("Same dozen again")
+    wait(250ms)
+    expect counts(tab) == [0, 0, 12] and sees_the_box(tab, screen)
+    wait(10s)
+    expect counts(tab) == expected and sees_the_box(tab, screen)
+    tab.click("Flip fence 2")
+  }
+}
+
 test "on any screen that's too narrow, the instruction can be read however the belt is scrolled" {
   set_time_limit(120s)
   screen = Screen { width: each(320, 390, 667, 820), height: 1100 }
@@ -114,6 +132,9 @@ test "a screen that fits the whole belt isn't scrolled, and has its instruction 
   }
 
   expect counts(tab) == [0, 12, 0]
+  tab.press_in("Same dozen again", "enter")
+  wait(250ms)
+  expect counts(tab) == [0, 0, 12] and tab.bounding_box(css(".belt")) == before
 }
 
 // The hopper reaches from 0, 182 to 86, 266, unless the fences move it up or down the belt.

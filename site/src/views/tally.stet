@@ -1,4 +1,5 @@
 // The card that runs a batch and counts it.
+import browser
 import icons { Icon }
 import ../game
 import ../rules/batch { Batch, dozen }
@@ -6,7 +7,7 @@ import ../words
 import ./belt
 
 pub view Tally() {
-  <section id="tally" class="tally" tabindex="-1">
+  <section class="tally" tabindex="-1">
     <button
       class.primary={not game.is_box_full}
       on.click={
@@ -23,7 +24,7 @@ pub view Tally() {
         game.repeat_batch()
 
         // The button is about to be disabled, which would leave nothing with the focus.
-        Window.focus("tally")
+        document.element("section.tally").focus(prevent_scroll: true)
         belt.show_the_box()
       }
     >
@@ -67,5 +68,8 @@ view Verdict(counted: Batch) {
       "Follow the red strand to see why."
     }
   }
-  if counted.is_over() and counted.last_time is some(packed) { " Last time: {packed} packed." }
+  if counted.is_over() and counted.last_time is some(packed) {
+    " "
+    <span class="last-time">"Last time: {packed} packed."</span>
+  }
 }
