@@ -17,6 +17,7 @@ test "the help opens and closes" {
   expect tab.has_text(role(:dialog), "balance point")
   expect tab.has_text(role(:dialog), "it must end exactly on the green line.")
   expect tab.has_text(role(:dialog), "Press Chart under a station")
+  expect tab.has_text(role(:dialog), "Same dozen again. To see whether a change helped")
   tab.click("Back to the belt")
   expect tab.count(role(:dialog)) == 0
 }

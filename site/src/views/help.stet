@@ -33,7 +33,14 @@ pub view Help() {
       <p>
         <strong>"The stubborn exception."</strong>
         " The red strand is the thinnest one that's still rejected. One of its pieces rides last in"
-        " every batch, so you can't win by luck."
+        " every new dozen, so you can't win by luck."
+      </p>
+      <p>
+        <strong>"Same dozen again."</strong>
+        " To see whether a change helped, this button drops the latest batch's pieces once more, in"
+        " the same order and at the same angles. The verdict says how many were packed last time."
+        " If only luck would fill the box, the stubborn exception takes the last place. Choosing"
+        " another chocolate, reshaping this one or reloading forgets the dozen."
       </p>
       <p>
         <strong>"The chart."</strong>
