@@ -56,8 +56,13 @@ The proofs hold for any shape and any fences, in whole degrees. They're about th
 
 **Packed and rejected pieces add up to the batch.**
 - Proved: packed, rejected and still to come always add up to the batch, and none is still to come once it's over. The packed count is the number of arrivals that face as the pockets do. Of the headings that lay a side along the belt, the pockets have the nearest to forward.
-- Proved: pieces start at the angles that they were dropped at, except that the last is one of the stubborn exception's, if there is one. A batch fills the box only if all 360 starting angles would be packed, so nobody wins by luck.
+- Proved: a new dozen's pieces start at the angles that they were dropped at, except that the last is one of the stubborn exception's, if there is one. A batch, new or repeated, fills the box only if all 360 starting angles would be packed, so nobody wins by luck.
 - Only tested: that each piece is seen to land where it's counted, and that a change calls the batch off. The page's tests check after every event that the batch is for the chocolate and the fences on the belt.
+
+**A repeat is the same dozen.**
+- Proved: with the fences unchanged, a repeat's pieces start at the same angles as in the run before, in the same order, and the same ones are packed. With any fences, each starts as it did in the dozen's first run. But if the line would pack all twelve and reject some other angle, the last gives way to one of the stubborn exception's.
+- Proved: a new dozen has no "Last time". A repeat's is the number packed in the run that it repeats, if every piece of that arrived, and otherwise it's that run's own "Last time".
+- Only tested: that the page repeats the latest batch, when it forgets that, when the button is disabled, and the verdict's words. The page's tests check after every event that a remembered dozen has the present shape.
 
 **The braid tells the truth.**
 - Proved: each starting angle is in exactly one strand, and rides as that strand says. Angles with the same ride share a strand. The stubborn exception is the thinnest rejected strand, and there's one whenever any strand is rejected.
@@ -104,6 +109,7 @@ Everything else is only tested: reading the fences off their stations in order, 
 - A mold with no par is told to try fewer flat sides if it has five or more, and otherwise to move its balance point.
 - On a screen that's too narrow for the belt, running a batch, repeating one or skipping to its end scrolls once, straight away, to the box and the rejects. The belt's instruction then stands above it, and doesn't scroll.
 - On such a screen, choosing another chocolate scrolls the belt back to the hopper.
+- Pressing Same dozen again disables it, so the focus moves to its card. Tab then reaches Skip to the end.
 - A chart opens under the braid, takes the focus, and scrolls the page as far as it needs to. Where it's too wide, it starts at the present setting. The arrow keys start there too, and stop at the ends.
 - Of the pointer and the keys, whichever moved last has the preview. A pointer that's at rest starts none, and nor does a tap.
 - In a preview, the trial piece keeps its angle, and its dashed thread runs through the previewed braid.

@@ -28,7 +28,8 @@ pub type Batch {
   claim 0 <= @to_come <= @riders.size
   claim @packed == @riders[..@riders.size - @to_come].count(rider => rider.is_packed)
   claim if @riders.all(rider => rider.is_packed) { ride.packs_all(@piece, @fences) }
-  claim @starts.size > 0 and @riders == line_up(@piece, @fences, @starts)
+  claim @riders.size == @starts.size and @starts.size > 0
+  claim @riders == line_up(@piece, @fences, @starts)
 
 // Drops a piece at each of these angles. If there's a stubborn exception it goes last, in place of
 // the last angle, so that luck can't fill the box.
@@ -112,6 +113,7 @@ fn line_up(piece: Piece, fences: [Fence], starts: [Angle]) -> List<Rider> {
 // Counts the next piece, if one is still to come.
 pub fn Batch.receive(edit self) {
   claim @riders == old @riders
+  claim @starts == old @starts and @last_time == old @last_time
   claim @to_come == max(old @to_come - 1, 0)
 
   if @to_come == 0 { return }
