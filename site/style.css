@@ -81,6 +81,7 @@ h1 em { color: var(--gold) }
 
 /* The dialogs */
 dialog { background: var(--panel) }
+.help { width: min(600px, 100vw - 24px); max-width: none }
 .help h2 { outline: none }
 .help p { margin-top: 12px }
 .help strong { color: var(--gold) }

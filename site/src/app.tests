@@ -29,6 +29,14 @@ test "on a small phone, the help opens at its beginning" {
   expect tab.bounding_box(css(".help h2")).y > tab.bounding_box(role(:dialog)).y
 }
 
+test "on a laptop, the help fits without scrolling" {
+  tab = open_tab("/")
+  tab.resize(1280, 800)
+  tab.click("How it works")
+  (button, frame) = (tab.bounding_box("Back to the belt"), tab.bounding_box(role(:dialog)))
+  expect button.y + button.height < frame.y + frame.height
+}
+
 test "a newcomer finds one fence, which only needs flipping" {
   tab = open_tab("/")
   expect fences(tab) == ["45° down"] and tab.has_text(css(".exception"), "180° off")
