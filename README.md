@@ -42,13 +42,14 @@ To plan forward from the hopper, look for a column in which rows share a letter.
 
 ## The rules, and how they're kept
 
-The proofs hold for any shape and any fences, in whole degrees. They're about the answers that the rules give, and don't rule out a panic in place of an answer. None says what the page shows.
+The proofs hold for any shape and any fences, in whole degrees. They're about the answers that the rules give, and don't rule out a crash in place of an answer. What the page shows is only tested.
 
 **Angles are whole degrees.** Rounding can drop a side that barely holds a piece, or change which way it falls near a corner. So with finer angles some molds would have another par, or none: about one in sixteen, with angles fifty times finer. The factory's chocolates would keep theirs.
 
 **The side that settles follows from the outline, the balance point and the incoming angle.**
-- Proved: at every fence of a ride, a piece starts from the part of it that its heading and the slant turn toward the blade. It rolls the way that brings its balance point closer, never moves that point away, and stops at the first place where a nudge either way would bring it no closer. Only one side fits that, and the piece leaves with it along the belt.
-- Proved: no line packs a piece that's the same after a half turn, balance point and all, since a fence can't tell its ends apart. That leaves out a piece that lies equally well at 359° and at 0°, as a round one does. That it covers every symmetrical mold is only tested.
+- Proved: at every fence, a piece starts to roll from whichever part of it faces the blade. It rolls the way that brings its balance point closer to the blade, and never moves that point away. It stops at the first side that holds it, and leaves with that side along the belt. The same shape, met at the same angle, always stops on the same side.
+- Proved: where it stops, a nudge either way would bring the balance point no closer. If you put that point at the very center of a round corner, that's true all around the corner, and the piece may roll to the corner's end before it stops.
+- Proved: if a piece is the same after a half turn, balance point and all, no line packs all 360 of its angles, since a fence can't tell its ends apart. The proof leaves out a piece that lies equally well at 359° and at 0°, as a round one does. That no symmetrical mold has a par is only tested.
 - Only tested: the trigonometry that gives those distances and a mold's corners, and that a blade is drawn where the rules have it. The settling is compared with hand-worked cases, and at every angle with a separate model that uses torque, for the eight chocolates and for generated molds.
 
 **Pieces that leave a fence on the same side behave alike afterward.**
@@ -56,45 +57,45 @@ The proofs hold for any shape and any fences, in whole degrees. They're about th
 
 **Packed and rejected pieces add up to the batch.**
 - Proved: packed, rejected and still to come always add up to the batch, and none is still to come once it's over. The packed count is the number of arrivals that face as the pockets do. Of the headings that lay a side along the belt, the pockets have the nearest to forward.
-- Proved: a new dozen's pieces start at the angles that they were dropped at, except that the last is one of the stubborn exception's, if there is one. A batch, new or repeated, fills the box only if all 360 starting angles would be packed, so nobody wins by luck.
+- Proved: a new dozen's pieces start at the angles that they were dropped at, except that the last starts on the stubborn exception, if there is one. A batch, new or repeated, fills the box only if all 360 starting angles would be packed, so nobody wins by luck.
 - Only tested: that each piece is seen to land where it's counted, and that a change calls the batch off. The page's tests check after every event that the batch is for the chocolate and the fences on the belt.
 
 **A repeat is the same dozen.**
-- Proved: with the fences unchanged, a repeat's pieces start at the same angles as in the run before, in the same order, and the same ones are packed. With any fences, each starts as it did in the dozen's first run. But if the line would pack all twelve and reject some other angle, the last gives way to one of the stubborn exception's.
-- Proved: a new dozen has no "Last time". A repeat's is the number packed in the run that it repeats, if every piece of that arrived, and otherwise it's that run's own "Last time".
+- Proved: with the fences unchanged, a repeat's pieces start at the same angles as in the run before, in the same order, and the same ones are packed. With any fences, each starts as it did in the dozen's first run. But if the line would pack all twelve and reject some other angle, the last is swapped for one that starts on the stubborn exception.
+- Proved: a new dozen has no "Last time". A repeat's is the number packed in the dozen's latest run that reached its end, if any did. That may be a run whose last piece was swapped.
 - Only tested: that the page repeats the latest batch, when it forgets that, when the button is disabled, and the verdict's words. The page's tests check after every event that a remembered dozen has the present shape.
 
 **The braid tells the truth.**
-- Proved: each starting angle is in exactly one strand, and rides as that strand says. Angles with the same ride share a strand. The stubborn exception is the thinnest rejected strand, and there's one whenever any strand is rejected.
-- Proved: at every fence each strand is in exactly one rope, and leaves as that rope says. A rope counts its strands' angles, the counts make 360, and strands that have merged never part.
+- Proved: starting angles that have the same ride make one strand. Each angle is in exactly one strand, and rides as that strand says. The stubborn exception is the thinnest rejected strand, and there's one whenever any strand is rejected.
+- Proved: strands that leave a fence on the same side make one rope. At every fence each strand is in exactly one rope, and leaves as that rope says. A rope counts its strands' angles, the counts make 360, and strands that have merged never part.
 - Only tested: putting each fence's ropes under that fence, the total of packed angles, the angle that a strand is said to be "around", the green line, and the labels at the ropes' ends, which give each miss and keep clear of each other and of the edges.
 
 **The chart tells the truth.**
-- Proved: there's a column for every setting, and a row for every side. Build a column's fence, and each row's count is the number of starting angles that belong to it. Every one of them settles on its cell's side, and is packed just if the cell is ticked. The totals are the number of sides that pieces then leave that fence on, and the number of the 360 angles that are packed.
-- Proved: a cell is true of any piece that leaves the nearest earlier fence on its row's side, whatever comes before that. So a dimmed row is true too.
-- Only tested: the order of the columns, the letter that names a side, that the page shows those figures and keeps up with changes, that a preview is the braid of its line, and that choosing a column builds that fence.
+- Proved: there's a column for every setting, and a row for every side. Build a column's fence, and each row's count is the number of starting angles that belong to it. Every one of them settles on its cell's side, and is packed if the cell is ticked and rejected if it isn't. The totals are the number of sides that pieces then leave that fence on, and the number of the 360 angles that are packed.
+- Proved: the rule that fills in a cell is right for any piece that leaves the nearest earlier fence on that row's side, whatever fences come before.
+- Only tested: that a dimmed row is filled in by that rule, the order of the columns, the letter that names a side, that the page shows those figures and keeps up with changes, that a preview is the braid of its line, and that choosing a column builds that fence.
 
 **Looking changes nothing.**
 - Proved: the functions that open and close a chart, point at a column and move among the columns never use the browser's storage, where the fences and stars are kept.
 - Only tested: that the chart's controls call just those until a column is chosen, and that a batch, a hint and the trial piece are left alone.
 
 **Par is the fewest fences that pack every angle.**
-- Proved: some line of that many fences packs all 360, and no shorter one does. There's no par just when no line of up to five would do it.
+- Proved: some line of that many fences packs all 360, and no shorter one does. A piece has no par only if no line of up to five would do it.
 - Proved: there's a hint whenever the line rejects an angle and the piece has a par, and none once the line works.
 - Only tested: that the hints are good. From generated lines and molds, five of them pack every angle, and from a bare belt they make par.
 
 **A star is earned.**
-- Proved: a batch earns a star just when it has filled the box, with the shape and the fences that are saved for that chocolate. It earns gold just when no fewer fences could do it, and never turns gold to silver. The other stars, all the fences and the mold are left alone.
+- Proved: a batch earns a star if it has filled the box, with the shape and the fences that are saved for that chocolate, and otherwise earns none. The star is gold if no fewer fences could do it, and otherwise silver, but a gold one never turns to silver. The other stars, all the fences and the mold are left alone.
 - Proved: a newcomer has no stars.
 - Only tested: that the page asks for the star when a batch ends, and saves and shows it. Stars that are already in the browser's storage are taken on trust.
 
 **A homemade star belongs to the shape that earned it.** Two molds that give one shape share it.
-- Proved: no change to the player's progress loses a shape's star, or turns it from gold to silver. Reshaping changes only the mold, and Your own then has the star of its new shape, or none. A batch changes no other shape's star.
+- Proved: running a batch, reshaping or going back never loses a shape's star, or turns it from gold to silver. Reshaping changes only the mold, and Your own then has the star of its new shape, or none. A batch changes no other shape's star.
 - Proved: a homemade mold that earns a star becomes the starred one, even if its shape had as good a star already. Going back restores that mold, unless it gives the present shape, and changes nothing else.
-- Proved: the one homemade star that an earlier page saved goes to the mold that's saved with it, and to no other shape. That mold becomes the starred one.
-- Only tested: that the stars outlast a reload and are the same in every tab, that an earlier page's save is read, and when the button is disabled.
+- Proved: earlier versions of the page saved just one homemade star. It goes to the mold that's saved with it, and to no other shape. That mold becomes the starred one.
+- Only tested: that the stars outlast a reload and are the same in every tab, that an earlier version's save is read, and when the button is disabled.
 
-Everything else is only tested: reading the fences off their stations in order, the controls, the scrolling, saving, the words and figures on the page, and the motion between the rules' answers, in which no piece cuts through a blade. The drawings are checked at chosen pixels, and the letters' places on generated molds. The limits on a saved fence or mold are checked at run time, as it's read.
+Everything else is only tested: reading the fences off their stations in order, the controls, the scrolling, saving, the words and figures on the page, and the motion between the rules' answers, in which no piece cuts through a blade. The drawings are checked at chosen pixels, and the letters' places on generated molds. The limits on a saved fence or mold are checked as it's read. If any part of a save can't be read, the game starts afresh with no notice, without its stars and fences.
 
 ## What the brief left open
 
