@@ -15,14 +15,12 @@ It's written in Stet, whose pages are experimental. It has been tried only in Ch
     stet prove          # proves the claims
     stet test           # runs the tests, for which it needs Chromium
 
-## An open question
-
-**Should a repeat be able to win by luck?** A repeat is to keep its angles, but no batch may fill the box unless all 360 would be packed. Those clash when the fences have changed so that they pack the whole dozen, and still reject some other angle. The older rule is kept: in just that case the stubborn exception rides in place of the last piece, 11 are packed, and the verdict says why. That counts as a run of the dozen, whose own last piece comes back once the clash is gone.
-
 ## The same dozen again
 
-The button drops the latest batch's pieces once more, in the same order and at the angles that they started at, past the fences as they now stand. Otherwise it's a batch like any other. With the fences unchanged it goes just as the run before did. With others, its last piece needn't be the stubborn exception, but [luck still can't fill the box](#an-open-question).
+The button drops the latest batch's pieces once more, in the same order and at the angles that they started at, past the fences as they now stand. Otherwise it's a batch like any other. With the fences unchanged it goes just as the run before did. With others, its last piece needn't be the stubborn exception.
 
+- A repeat never wins by luck. If the fences would pack the whole dozen and still reject some other angle, the stubborn exception takes the last place, 11 are packed, and the verdict says why. That run counts for "Last time". The dozen's own last piece comes back once the fences change that.
+- The red strand is the line's stubborn exception, whether or not one of a repeat's pieces rode it.
 - A dozen is remembered from the moment that its batch starts, even if that's called off, until **Run a batch of 12** drops a new one. It outlasts any change to the fences, the trial piece and the charts.
 - Choosing another chocolate, changing this one's shape or reloading forgets it. It isn't saved, and other tabs don't share it.
 - The button is disabled when no dozen is remembered, and while a batch is riding.
@@ -95,7 +93,7 @@ The proofs hold for any shape and any fences, in whole degrees. They're about th
 - Proved: earlier versions of the page saved just one homemade star. It goes to the mold that's saved with it, and to no other shape. That mold becomes the starred one.
 - Only tested: that the stars outlast a reload and are the same in every tab, that an earlier version's save is read, and when the button is disabled.
 
-Everything else is only tested: reading the fences off their stations in order, the controls, the scrolling, saving, the words and figures on the page, and the motion between the rules' answers, in which no piece cuts through a blade. The drawings are checked at chosen pixels, and the letters' places on generated molds. The limits on a saved fence or mold are checked as it's read. If any part of a save can't be read, the game starts afresh with no notice, without its stars and fences.
+Everything else is only tested: reading the fences off their stations in order, the controls, the scrolling, saving, the words and figures on the page, and the motion between the rules' answers, in which no piece cuts through a blade. The drawings are checked at chosen pixels, and the letters' places on generated molds. The limits on a saved fence or mold are checked as it's read.
 
 ## What the brief left open
 
@@ -115,6 +113,8 @@ Everything else is only tested: reading the fences off their stations in order, 
 - Of the pointer and the keys, whichever moved last has the preview. A pointer that's at rest starts none, and nor does a tap.
 - In a preview, the trial piece keeps its angle, and its dashed thread runs through the previewed braid.
 - Letters that would overlap, on the card or in the braid, move apart and keep their order.
+- A held fence follows the mouse from its first move, however small.
+- A save that can't be read starts the game afresh, with no notice, and without its stars and fences.
 - A dragged mold is saved when it's let go, and a slider's change at once.
 - A full box earns no star if another tab has changed that chocolate's shape or fences meanwhile.
 
