@@ -1,6 +1,7 @@
 // Steps that the page's tests share.
-import test_tabs { BrowserTab, css, open_tab, role }
+import test_tabs { BrowserTab, css, open_blank_tab, open_tab, role, wait }
 import ./rules/mold { Mold }
+import ./scene/vector { Vector }
 
 // Opens the page with no fences at all.
 pub fn open_game(title: Str = "Cordial") -> BrowserTab {
@@ -61,4 +62,27 @@ pub fn set_mold(tab: BrowserTab, wanted: Mold) {
   for spoke, length in wanted.lengths { tab.type("Corner {spoke + 1}", "{length}") }
   tab.type("Balance across", "{wanted.across}")
   tab.type("Balance down", "{wanted.down}")
+}
+
+// A newcomer's page, on a touch screen.
+pub fn open_phone(height: Int, width: Int = 390) -> BrowserTab {
+  tab = open_blank_tab()
+  tab.add_touch_screen()
+  tab.resize(width, height)
+  tab.visit("/")
+  tab.set_frame_rate(4)
+  tab
+}
+
+// Puts a finger on a point of the target, moves it this far, and lifts it.
+pub fn swipe(tab: BrowserTab, target: Str, from: Vector, by: Vector) {
+  tab.finger_down(target, from.x, from.y)
+  tab.finger_move(target, from.x + by.x, from.y + by.y)
+  tab.finger_up()
+  wait(250ms)
+}
+
+// All that the page has saved.
+pub fn saves(tab: BrowserTab) -> Map<Text, Text?> {
+  Map.of(tab.stored_keys(:local), key => (key, tab.stored(:local, key)))
 }
