@@ -1,6 +1,6 @@
 // Scrolling with a finger changes nothing.
-import test_tabs { BrowserTab, css }
-import ./playing { add_fences, choose, fences, open_phone, run_whole_batch, swipe }
+import test_tabs { BrowserTab, css, wait }
+import ./playing { add_fences, choose, fences, open_phone, run_whole_batch, saves, swipe }
 import ./scene/vector { Vector, at }
 
 with test_tabs
@@ -9,6 +9,13 @@ with test_tabs
 fn along(tab: BrowserTab, slider: Str, share: F64) -> Vector {
   box = tab.bounding_box(slider)
   at(box.width * share, box.height / 2.0)
+}
+
+// Leaves room for a swipe either way.
+fn scroll_to(tab: BrowserTab, target: Str) {
+  tab.hover(target)
+  tab.scroll_by(target, 0.0, tab.bounding_box(target).y - 330.0)
+  wait(250ms)
 }
 
 fn open_golden_phone() -> BrowserTab {
@@ -37,10 +44,70 @@ test "a swipe up from a fence's slider scrolls the page, and a drag sideways tur
   set_time_limit(120s)
   (tab, slider) = (open_phone(664), "Slant of fence 2")
   tab.type(slider, "20")
-  tab.hover(slider)
+  scroll_to(tab, slider)
   before = tab.bounding_box(slider)
   swipe(tab, slider, along(tab, slider, 0.8), at(0.0, -150.0))
   expect tab.bounding_box(slider).y < before.y and fences(tab) == ["20° down"]
   swipe(tab, slider, along(tab, slider, 0.07), at(before.width, 0.0))
   expect fences(tab) == ["80° down"]
+}
+
+// The name of every slider that can be touched, so that one that's added later is tried too.
+fn sliders(tab: BrowserTab, within: Str) -> List<Text> {
+  names = tab.screen().split('<').list()[1..].map(field => Text(field.cut(':').0))
+  names.filter(name => tab.count(css("{within} input[aria-label=\"{name}\"]")) == 1)
+}
+
+test "no swipe up or down from any slider changes what's shown or saved, even for a moment" {
+  set_time_limit(300s)
+  (within, count) = each((".bench", 5), (".kitchen", 10))
+  tab = open_golden_phone()
+  if within == ".kitchen" { tab.click("Reshape it") }
+  (shown, saved) = (tab.screen(), saves(tab))
+  swipes = [at(0.0, -90.0), at(0.0, 90.0), at(-50.0, -60.0), at(40.0, 40.0)]
+  expect sliders(tab, within).size == count
+  for number, slider in sliders(tab, within) {
+    for turn, share in [0.15, 0.85] {
+      scroll_to(tab, slider)
+      from = along(tab, slider, share)
+      to = from + swipes[(number + turn) % swipes.size]
+      tab.finger_down(slider, from.x, from.y)
+      expect tab.screen() == shown
+      tab.finger_move(slider, to.x, to.y)
+      tab.finger_up()
+      expect tab.screen() == shown and saves(tab) == saved
+    }
+  }
+}
+
+test "a tap, a drag sideways, the mouse and the keys all set a slider, even after a swipe" {
+  set_time_limit(300s)
+  (slider, low, middle, high) = each(
+    ("Slant of fence 1", 20, 50, 80),
+    ("Trial piece's angle", -180, 0, 179),
+    ("Corner 4", 30, 60, 90),
+  )
+
+  tab = open_golden_phone()
+  if slider == "Corner 4" { tab.click("Reshape it") }
+  scroll_to(tab, slider)
+  tab.tap(slider)
+  expect tab.value(slider) == "{middle}"
+  (center, left, right) =
+    (along(tab, slider, 0.5), along(tab, slider, 0.0), along(tab, slider, 1.0))
+  tab.finger_down(slider, center.x, center.y)
+  tab.finger_move(slider, right.x, right.y + 10.0)
+  expect tab.value(slider) == "{high}"
+  tab.finger_move(slider, left.x, left.y - 100.0)
+  tab.finger_up()
+  expect tab.value(slider) == "{low}"
+  swipe(tab, slider, center, at(0.0, 40.0))
+  tab.press_in(slider, "end")
+  expect tab.value(slider) == "{high}"
+  tab.point_at(slider, center.x, center.y)
+  tab.pointer_down()
+  expect tab.value(slider) == "{middle}"
+  tab.point_at(slider, left.x, left.y + 60.0)
+  tab.pointer_up()
+  expect tab.value(slider) == "{low}"
 }
