@@ -38,6 +38,12 @@ Every station has one, with a fence or without. One is open at a time, and it fo
 
 To plan forward from the hopper, look for a column in which rows share a letter. To plan back from the box, build the last fence first, and steer every row to a tick.
 
+## On a touch screen
+
+Scrolling never changes a fence or the mold. A pen counts as a finger.
+
+- A swipe up or down from a slider only scrolls. A tap sets it as the finger lifts, and a drag does once it has gone 16 pixels, more sideways than up or down.
+
 ## The rules, and how they're kept
 
 The proofs hold for any shape and any fences, in whole degrees. They're about the answers that the rules give, and don't rule out a crash in place of an answer. What the page shows is only tested.

@@ -14,8 +14,11 @@ fn along(tab: BrowserTab, slider: Str, share: F64) -> Vector {
 // Leaves room for a swipe either way.
 fn scroll_to(tab: BrowserTab, target: Str) {
   tab.hover(target)
-  tab.scroll_by(target, 0.0, tab.bounding_box(target).y - 330.0)
-  wait(250ms)
+  box = tab.bounding_box(target)
+  for step in [at(box.x - 130.0, 0.0), at(0.0, box.y - 330.0)] {
+    tab.scroll_by(target, step.x, step.y)
+    wait(250ms)
+  }
 }
 
 fn open_golden_phone() -> BrowserTab {

@@ -11,6 +11,7 @@ import ../scene/floor
 import ../scene/plait
 import ../words
 import ./planning
+import ./slider { Slider }
 
 pub view Braid() {
   task repaint {
@@ -73,13 +74,12 @@ pub view TrialAngle() {
     >
       <Icon name={icons.crosshair}/>
     </button>
-    <input
-      type="range"
+    <Slider
       aria-label="Trial piece's angle"
       min="-180"
       max="179"
-      value={@degrees}
-      on.input={game.follow(angle.wrap(value))}
+      now={@degrees}
+      on.slide={game.follow(angle.wrap(value))}
     />
   </div>
 }

@@ -10,6 +10,7 @@ import ../rules/solver
 import ../scene/handles { Handle }
 import ../scene/vector { Vector, at, toward }
 import ../words
+import ./slider { Slider }
 
 // A handle that's being held, and where it has been pulled to.
 data Drag { handle: Handle, point: Vector }
@@ -84,7 +85,7 @@ view Sliders(shown: Mold) {
 
   <div class="sliders">
     for spoke in 0..mold.spoke_count {
-      <Slider
+      <Measure
         name="Corner {spoke + 1}"
         low={mold.shortest}
         high={mold.longest}
@@ -92,14 +93,14 @@ view Sliders(shown: Mold) {
         on.slide={game.reshape(:corner(spoke), toward(mold.direction(spoke)) * value)}
       />
     }
-    <Slider
+    <Measure
       name="Balance across"
       low={-furthest_shift}
       high={furthest_shift}
       now={shown.across}
       on.slide={game.reshape(:balance, at(value, @balance.y))}
     />
-    <Slider
+    <Measure
       name="Balance down"
       low={-furthest_shift}
       high={furthest_shift}
@@ -109,17 +110,16 @@ view Sliders(shown: Mold) {
   </div>
 }
 
-view Slider(name: Str, low: Int, high: Int, now: Int, on.slide: F64) {
+view Measure(name: Str, low: Int, high: Int, now: Int, on.slide: F64) {
   <label>
     {name}
     <span class="reading" aria-hidden="true">"{now}"</span>
-    <input
-      type="range"
+    <Slider
       aria-label={name}
       min={low}
       max={high}
-      value={now}
-      on.input={on.slide(F64(value))}
+      now={now}
+      on.slide={on.slide(F64(value))}
     />
   </label>
 }

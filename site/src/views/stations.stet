@@ -6,6 +6,7 @@ import ../rules/line { Station }
 import ../words
 import ./braid_view { TrialAngle }
 import ./chart_view { ChartButton }
+import ./slider { Slider }
 
 pub view Stations() {
   <div class="stations">
@@ -53,14 +54,13 @@ view Settings(station: Station, placed: Fence) {
   >
     <Icon name={icons.x}/>
   </button>
-  <input
-    type="range"
+  <Slider
     aria-label="Slant of fence {station + 1}"
     aria-valuetext={words.setting(placed)}
     min={fence.shallowest}
     max={fence.steepest}
     step={fence.notch}
-    value={Int(placed.slant)}
-    on.input={set_slant(value)}
+    now={placed.slant}
+    on.slide={set_slant(value)}
   />
 }

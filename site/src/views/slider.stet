@@ -1,0 +1,43 @@
+// A slider that a finger can scroll from. The browser's own jumps to a finger as soon as it lands.
+import browser
+import ../scene/touch { Touch }
+import ../scene/vector { at }
+
+pub view Slider(now: Int, on.slide: Int, ...input) {
+  var field: HTMLInputElement? = none
+  var finger: Touch? = none
+
+  // Where the knob would have jumped to, which counts only if the touch ends as a tap.
+  var held_back: Int? = none
+
+  fn press(event: PointerEvent) {
+    start = at(event.client_x, event.client_y)
+    @finger = if event.touch or event.pen { Touch { start } } else { none }
+    @held_back = none
+  }
+
+  fn slide(wanted: Int) {
+    if @finger is none or @finger?.course == :sideways { return on.slide(wanted) }
+    @held_back = wanted
+    if @field is some(field) { field.value = "{now}" }
+  }
+
+  fn lift() {
+    if @finger.take()?.course == :still and @held_back is some(wanted) { on.slide(wanted) }
+  }
+
+  // The browser can go on moving the knob after it has canceled the pointer, until the touch ends.
+  <input
+    type="range"
+    value={now}
+    on.mount={@field = element}
+    on.input={slide(value)}
+    on.pointerdown={press(event)}
+    on.pointermove={if edit @finger is some(it) { it.move_to(at(event.client_x, event.client_y)) }}
+    on.pointerup={lift()}
+    on.pointercancel={if edit @finger is some(it) { it.course = :scrolling }}
+    on.touchend={@finger = none}
+    on.touchcancel={@finger = none}
+    ...
+  />
+}
