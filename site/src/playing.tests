@@ -1,6 +1,9 @@
 // Steps that the page's tests share.
 import test_tabs { BrowserTab, css, open_blank_tab, open_tab, role, wait }
+import ./rules/fence { Fence }
+import ./rules/line { Line }
 import ./rules/mold { Mold }
+import ./scene/floor
 import ./scene/vector { Vector }
 
 // Opens the page with no fences at all.
@@ -85,4 +88,9 @@ pub fn swipe(tab: BrowserTab, target: Str, from: Vector, by: Vector) {
 // All that the page has saved.
 pub fn saves(tab: BrowserTab) -> Map<Text, Text?> {
   Map.of(tab.stored_keys(:local), key => (key, tab.stored(:local, key)))
+}
+
+// Where a station's + is on the belt, in pixels, when the Cordial has one fence at station 2.
+pub fn plus(tab: BrowserTab, number: Int, second: Fence) -> Vector {
+  floor.pivot(Line {}.with_fence(1, second), number - 1) * scale(tab, ".belt")
 }

@@ -1,6 +1,9 @@
 // Scrolling with a finger changes nothing.
 import test_tabs { BrowserTab, css, wait }
-import ./playing { add_fences, choose, fences, open_phone, run_whole_batch, saves, swipe }
+import ./playing {
+  add_fences, choose, counts, fences, open_phone, plus, run_whole_batch, saves, swipe,
+}
+import ./rules/samples { up }
 import ./scene/vector { Vector, at }
 
 with test_tabs
@@ -113,4 +116,23 @@ test "a tap, a drag sideways, the mouse and the keys all set a slider, even afte
   tab.point_at(slider, left.x, left.y + 60.0)
   tab.pointer_up()
   expect tab.value(slider) == "{low}"
+}
+
+test "a swipe from a + scrolls while the batch rides on, and a tap adds a fence" {
+  set_time_limit(120s)
+  (tab, belt) = (open_phone(800), css(".belt"))
+  tab.click("Flip fence 2")
+  tab.tap("Run a batch of 12")
+  wait(1s)
+  (spot, before) = (plus(tab, 4, up(45)), tab.bounding_box(belt))
+  swipe(tab, belt, spot, at(150.0, 0.0))
+  expect fences(tab) == ["45° up"] and tab.bounding_box(belt).x > before.x
+  wait(10s)
+  expect counts(tab) == [12, 0, 0]
+  above = tab.bounding_box(belt).y
+  swipe(tab, belt, spot, at(0.0, -150.0))
+  expect fences(tab) == ["45° up"] and tab.bounding_box(belt).y < above
+  tab.finger_down(belt, spot.x, spot.y)
+  tab.finger_up()
+  expect fences(tab) == ["45° up", "45° down"] and tab.is_visible("Remove fence 4")
 }
