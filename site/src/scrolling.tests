@@ -1,10 +1,11 @@
 // Scrolling with a finger changes nothing.
-import test_tabs { BrowserTab, css, wait }
+import random
+import test_tabs { BrowserTab, css, role, wait }
 import ./playing {
   add_fences, choose, counts, fences, open_phone, plus, run_whole_batch, saves, swipe,
 }
 import ./rules/samples { up }
-import ./scene/vector { Vector, at }
+import ./scene/vector { Vector, at, toward }
 
 with test_tabs
 
@@ -135,4 +136,32 @@ test "a swipe from a + scrolls while the batch rides on, and a tap adds a fence"
   tab.finger_down(belt, spot.x, spot.y)
   tab.finger_up()
   expect fences(tab) == ["45° up", "45° down"] and tab.is_visible("Remove fence 4")
+}
+
+test "wherever a swipe starts, off a built fence and whichever way it goes, it changes nothing" {
+  set_time_limit(300s)
+  (tab, belt) = (open_phone(800), css(".belt"))
+  tab.click("Flip fence 2")
+  run_whole_batch(tab)
+  wait(1s)
+  (shown, saved) = (tab.screen(), saves(tab))
+  var rng = random.new(1)
+  for number in [1, 3, 4, 5] {
+    scroll_to(tab, "Add fence {number}")
+    for (target, from) in [
+      (belt, plus(tab, number, up(45))),
+      (belt, plus(tab, number, up(45)) + at(15.0, 15.0)),
+      (belt, plus(tab, number, up(45)) + at(0.0, 80.0)),
+      (role(:button, "Add fence {number}"), at(20.0, 10.0)),
+    ] {
+      before = tab.bounding_box(belt)
+      to = from + toward(360.0 * rng.float()) * 40.0
+      tab.finger_down(target, from.x, from.y)
+      expect tab.screen() == shown
+      tab.finger_move(target, to.x, to.y)
+      tab.finger_up()
+      expect tab.screen() == shown and saves(tab) == saved
+      if tab.bounding_box(belt) != before { scroll_to(tab, "Add fence {number}") }
+    }
+  }
 }
