@@ -43,6 +43,7 @@ To plan forward from the hopper, look for a column in which rows share a letter.
 Scrolling never changes a fence or the mold. A pen counts as a finger.
 
 - A swipe up or down from a slider only scrolls. A tap sets it as the finger lifts, and a drag does once it has gone 16 pixels, more sideways than up or down.
+- A swipe from a + only scrolls. A finger adds a fence only by a tap, as it lifts, and turns one that's already built.
 
 ## The rules, and how they're kept
 

@@ -1,16 +1,21 @@
-// Turning a fence by dragging it.
+// Adding a fence on the belt, and turning one by dragging it.
 import ../game
 import ../rules/assortment { Kind }
 import ../rules/fence { Fence }
 import ../rules/line { Station }
 import ../scene/aiming
 import ../scene/floor
+import ../scene/touch { Touch }
 import ../scene/vector { Vector, at }
 
 // The pivot is kept from the press, since it may slide along its gantry as the fence turns.
 data Grip { pointer: Int, kind: Kind, station: Station, pivot: Vector, before: Fence? }
 
+// A finger on a +, which may yet turn out to be scrolling.
+data Tap { finger: Touch, kind: Kind, station: Station }
+
 var grip: Grip? = none
+var tap: Tap? = none
 pub var is_in_reach = false
 pub live is_held = @grip is not none
 
@@ -20,12 +25,18 @@ pub fn press(event: PointerEvent) {
   if event.button != 0 or @is_held { return }
   station = aiming.station_near(game.built, point_of(event)) else return
   (pivot, before) = (floor.pivot(game.built, station), game.built.stations[station])
+  if before is none and Touch.of(event) is some(finger) {
+    @tap = Tap { finger, kind: game.kind, station }
+    return
+  }
+
   @grip = Grip { pointer: event.id, kind: game.kind, station, pivot, before }
   if before is none { game.set_fence(station, fence.usual) }
 }
 
 pub fn move(event: PointerEvent) {
   @is_in_reach = aiming.station_near(game.built, point_of(event)) is not none
+  if edit @tap is some(pending) { pending.finger.follow(event) }
   held = @grip else return
   if held.pointer != event.id or held.kind != game.kind { return }
   aimed = aiming.fence_through(held.pivot, point_of(event)) else return
@@ -34,10 +45,18 @@ pub fn move(event: PointerEvent) {
 
 pub fn release(event: PointerEvent) {
   if @grip?.pointer == event.id { @grip = none }
+  if @tap?.finger.pointer != event.id { return }
+  lifted = @tap.take() else return
+  if lifted.finger.course == :still
+      and lifted.kind == game.kind
+      and game.built.stations[lifted.station] is none {
+    game.set_fence(lifted.station, fence.usual)
+  }
 }
 
 // Puts back what was there before the press.
 pub fn cancel() {
+  @tap = none
   held = @grip.take() else return
   if held.kind == game.kind { game.set_fence(held.station, held.before) }
 }

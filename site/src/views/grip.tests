@@ -43,6 +43,7 @@ test "Escape takes back a drag" {
 
 test "a second finger is ignored, and an interrupted touch changes nothing" {
   tab = open_game()
+  add_fence(tab, 1, 30)
   unit = scale(tab, ".belt")
   tab.finger_down(css(".belt"), 215.0 * unit, 224.0 * unit)
   tab.finger_move(css(".belt"), 165.0 * unit, 311.0 * unit)
@@ -50,5 +51,20 @@ test "a second finger is ignored, and an interrupted touch changes nothing" {
   tab.finger_move(css(".belt"), 700.0 * unit, 400.0 * unit, finger: 2)
   expect fences(tab) == ["60° up"]
   tab.cancel_touch()
-  expect fences(tab) == []
+  expect fences(tab) == ["30° down"]
+}
+
+test "a finger on a + adds a fence as it lifts, unless it has strayed or been interrupted" {
+  set_time_limit(120s)
+  tab = open_game()
+  plus = at(215.0, 224.0) * scale(tab, ".belt")
+  for (wander, is_interrupted, expected) in [(40.0, false, 0), (0.0, true, 0), (5.0, false, 1)] {
+    tab.finger_down(css(".belt"), plus.x, plus.y)
+    tab.finger_move(css(".belt"), plus.x + wander, plus.y)
+    expect fences(tab) == []
+    if is_interrupted { tab.cancel_touch() } else { tab.finger_up() }
+    expect fences(tab).size == expected
+  }
+
+  expect fences(tab) == ["45° down"]
 }

@@ -1,7 +1,6 @@
 // A slider that a finger can scroll from. The browser's own jumps to a finger as soon as it lands.
 import browser
 import ../scene/touch { Touch }
-import ../scene/vector { at }
 
 pub view Slider(now: Int, on.slide: Int, ...input) {
   var field: HTMLInputElement? = none
@@ -11,8 +10,7 @@ pub view Slider(now: Int, on.slide: Int, ...input) {
   var held_back: Int? = none
 
   fn press(event: PointerEvent) {
-    start = at(event.client_x, event.client_y)
-    @finger = if event.touch or event.pen { Touch { start } } else { none }
+    @finger = Touch.of(event)
     @held_back = none
   }
 
@@ -33,7 +31,7 @@ pub view Slider(now: Int, on.slide: Int, ...input) {
     on.mount={@field = element}
     on.input={slide(value)}
     on.pointerdown={press(event)}
-    on.pointermove={if edit @finger is some(it) { it.move_to(at(event.client_x, event.client_y)) }}
+    on.pointermove={if edit @finger is some(it) { it.follow(event) }}
     on.pointerup={lift()}
     on.pointercancel={if edit @finger is some(it) { it.course = :scrolling }}
     on.touchend={@finger = none}
