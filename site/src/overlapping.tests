@@ -3,7 +3,7 @@
 // A browser tells a window of another's save a moment late. To choose that moment, each of these
 // windows has a storage of its own, and the test carries the saves between them.
 import test_tabs { BrowserTab, css, open_tab }
-import ./playing { add_fence, choose, fences, saves }
+import ./playing { add_fence, add_fences, choose, fences, run_whole_batch, saves }
 
 with test_tabs
 
@@ -54,5 +54,62 @@ test "a star outlasts a slider's save that began before it and landed after" {
     expect stars(tab) == ["Cordial gold"]
     tab.reload()
     expect stars(tab) == ["Cordial gold"] and fences(tab) == ["75° down"]
+  }
+}
+
+type Deed = turn_a_fence | choose_another | clear | reshape | win_another | win_silver
+
+test "whatever another window saves as a star is earned, and in either order, both are kept" {
+  set_time_limit(600s)
+  title = each("Drop", "Your own")
+  slants: List<Int> = if title == "Drop" { [20, -70] } else { [20, 55, 45, -20] }
+  deed = Deed.all[each(0..Deed.all.size)]
+  (winner, other) = (open_window("winner"), open_window("other"))
+  overlap(winner, other, () => {
+    choose(winner, title)
+    add_fences(winner, slants)
+    winner.click("Run a batch of 12")
+  })
+
+  (earlier, later) = if each(true, false) { (winner, other) } else { (other, winner) }
+  overlap(earlier, later, () => {
+    winner.click("Skip to the end")
+    match deed {
+      :turn_a_fence => other.type("Slant of fence 2", "70")
+      :choose_another => choose(other, "Cat")
+      :clear => other.click("Clear")
+      :reshape => {
+        choose(other, "Your own")
+        other.click("Reshape it")
+        other.type("Corner 1", "70")
+      }
+      :win_another => {
+        other.click("Flip fence 2")
+        run_whole_batch(other)
+      }
+      :win_silver => {
+        choose(other, title)
+        add_fence(other, 5, -20)
+        run_whole_batch(other)
+        expect stars(other) == ["{title} silver"]
+      }
+    }
+  })
+
+  if deed == :reshape {
+    expect other.value("Corner 1") == "70"
+    overlap(winner, other, () => {
+      if title == "Your own" { other.click("Back to my starred shape") }
+    })
+  }
+
+  var expected: List<Text> = ["{title} gold"]
+  if deed == :win_another { expected.insert(0, "Cordial gold") }
+  expect stars(winner) == expected and stars(other) == expected
+  other.reload()
+  expect stars(other) == expected
+  if deed == :turn_a_fence {
+    choose(other, "Cordial")
+    expect fences(other) == ["70° down"]
   }
 }
