@@ -90,9 +90,13 @@ The proofs hold for any shape and any fences, in whole degrees. They're about th
 - Only tested: that the hints are good. From generated lines and molds, five of them pack every angle, and from a bare belt they make par.
 
 **A star is earned.**
-- Proved: a batch earns a star if it has filled the box, with the shape and the fences that are saved for that chocolate, and otherwise earns none. The star is gold if no fewer fences could do it, and otherwise silver, but a gold one never turns to silver. The other stars, all the fences and the mold are left alone.
+- Proved: a batch earns a star if it has filled the box, with the shape and the fences that are saved for that chocolate, and otherwise earns none. The star is gold if no fewer fences could do it, and otherwise silver.
 - Proved: a newcomer has no stars.
 - Only tested: that the page asks for the star when a batch ends, and saves and shows it. Stars that are already in the browser's storage are taken on trust.
+
+**No other window can lose a star, or turn gold to silver.** Each star is saved under a key of its own, apart from the fences and the mold. Those that earlier versions saved with the fences still count.
+- Proved: no two stars have the same key, not even silver and gold for one chocolate. Given the saved stars in any order, each chocolate and each homemade shape has the best that it has earned, and none that it hasn't. Taking them in leaves the fences and the mold alone.
+- Only tested: that they're written and read under those keys, and that both windows show a star whose save overlaps another, in either order.
 
 **A homemade star belongs to the shape that earned it.** Two molds that give one shape share it.
 - Proved: running a batch, reshaping or going back never loses a shape's star, or turns it from gold to silver. Reshaping changes only the mold, and Your own then has the star of its new shape, or none. A batch changes no other shape's star.
@@ -121,13 +125,14 @@ Everything else is only tested: reading the fences off their stations in order, 
 - In a preview, the trial piece keeps its angle, and its dashed thread runs through the previewed braid.
 - Letters that would overlap, on the card or in the braid, move apart and keep their order.
 - A held fence follows the mouse from its first move, however small.
-- A save that can't be read starts the game afresh, with no notice, and without its stars and fences.
+- A save that can't be read starts the game afresh, with no notice, and without its stars and fences. If just one star's key has been damaged, only that star is lost.
 - A dragged mold is saved when it's let go, and a slider's change at once.
+- If two windows change fences or the mold within a few milliseconds of each other, the later save wins.
 - A full box earns no star if another tab has changed that chocolate's shape or fences meanwhile.
 
 ## The code
 
-In site/src, rules/ has the rules, scene/ has the geometry and the motion, paint/ draws on the canvases, and views/ has the markup. game.stet holds the state, apart from the open chart and its preview, which are in views/planning.stet. rules/proofs/ has the lemmas behind par and the chart.
+In site/src, rules/ has the rules, scene/ has the geometry and the motion, paint/ draws on the canvases, and views/ has the markup. game.stet holds the state, apart from the open chart and its preview, which are in views/planning.stet, and the saved stars, which are in stars.stet. rules/proofs/ has the lemmas behind par and the chart.
 
 The page uses Stet's look, icons, tabs, dialog, toasts, tooltips and list_keys. It leaves out these parts:
 - extra/data_table and its grid, since they sort, select and edit records by the row or the cell. The chart has a fixed order, is pointed at and chosen by the whole column, and needs row headings and totals, so it's a plain table.

@@ -8,12 +8,13 @@ import ./rules/braid
 import ./rules/fence { Fence }
 import ./rules/line { Line, Station }
 import ./rules/piece { Piece }
-import ./rules/progress { Medal }
+import ./rules/progress { Medal, Progress }
 import ./rules/ride
 import ./rules/solver
 import ./scene/handles { Handle }
 import ./scene/run { Run }
 import ./scene/vector { Vector }
+import ./stars
 
 const storage_key = "every-chocolate"
 
@@ -24,6 +25,15 @@ const awkward_start: Angle = 70
 const batch_speed = 310.0
 
 live saved = storage.slot(storage_key, progress.first_visit(), from_text: progress.read)
+
+// Stars are saved apart, where no other save can overwrite them. Earlier pages left theirs in
+// `saved`.
+live starred = with_stars(@saved.value)
+
+fn with_stars(take shown: Progress) -> Progress {
+  shown.collect(stars.earned)
+  shown
+}
 
 pub var kind = @saved.value.last_kind
 
@@ -37,7 +47,7 @@ pub var current_run: Run? = none
 var cleared_away: Batch? = none
 
 pub live own_mold = @saved.value.own_mold
-pub live can_go_back = @saved.value.way_back() is not none
+pub live can_go_back = @starred.way_back() is not none
 pub live piece = Piece(@kind.shape(own_mold: @own_mold))
 pub live pocket = ride.pocket(@piece)
 pub live par = solver.par(@piece)
@@ -61,7 +71,7 @@ tested claim if @counted is some(counted) {
 // A dozen never outlasts its chocolate's shape.
 tested claim if @latest is some(latest) { latest.piece == @piece }
 
-pub fn medal(of: Kind) -> Medal? { @saved.value.medal(of) }
+pub fn medal(of: Kind) -> Medal? { @starred.medal(of) }
 
 pub fn choose(chosen: Kind) {
   @kind = chosen
@@ -90,7 +100,13 @@ pub fn reshape(handle: Handle, point: Vector) {
   @saved.change(it => it.remold(handles.pulled(it.own_mold, handle, point)))
 }
 
-pub fn go_back_to_starred() { @saved.change(it => it.go_back()) }
+pub fn go_back_to_starred() {
+  earned = stars.earned
+  @saved.change(it => {
+    it.collect(earned)
+    it.go_back()
+  })
+}
 
 pub fn clear_belt() { replace_line(@kind, Line {}, "Cleared") }
 
@@ -121,9 +137,18 @@ pub fn skip_to_end() {
 
 fn award_medal() {
   if @counted is some(counted) and counted.filled_the_box() {
-    packed_kind = @kind
-    @saved.change(it => it.award(packed_kind, counted))
+    @saved.read_again()
+    star = @saved.value.star_for(@kind, counted) else return
+
+    // If storage is full, the slot tells the player so, and tries again with its next save.
+    if not stars.keep(star) { @saved.change(it => it.collect([star])) }
   }
+}
+
+task start_afresh {
+  run while @saved.is_unreadable
+
+  stars.set_aside()
 }
 
 // This also hears of changes that are made in another tab.

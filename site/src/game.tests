@@ -1,5 +1,5 @@
 import test_tabs { css, open_tab, role, wait }
-import ./playing { add_fence, counts, fences, open_game, run_whole_batch }
+import ./playing { add_fence, counts, fences, open_game, run_whole_batch, stars_shown }
 
 with test_tabs
 
@@ -46,13 +46,23 @@ test "the chocolate, its fences and the stars outlast a reload" {
   expect tab.is_visible(role(:img, "Gold star"))
 }
 
-test "if a saved fence is impossible, the game starts afresh" {
+test "if a saved fence is impossible, the game starts afresh, and stars can be earned again" {
+  set_time_limit(120s)
   tab = open_game()
-  add_fence(tab, 1, 45)
+  add_fence(tab, 1, -45)
+  run_whole_batch(tab)
+  expect tab.count(css(".medal")) == 1
   text = tab.stored(:local, storage_key) else panic("the fence should be saved")
   tab.store(:local, storage_key, text.replace("45", "0"))
   tab.reload()
   expect fences(tab) == ["45° down"] and tab.is_visible("Add fence 1")
+  expect tab.count(css(".medal")) == 0
+  tab.click("Flip fence 2")
+  tab.reload()
+  expect tab.count(css(".medal")) == 0
+  run_whole_batch(tab)
+  tab.reload()
+  expect tab.count(css(".medal")) == 1
 }
 
 test "the game can be played when nothing can be saved" {
@@ -61,6 +71,38 @@ test "the game can be played when nothing can be saved" {
   add_fence(tab, 1, -45)
   run_whole_batch(tab)
   expect counts(tab) == [12, 0, 0] and tab.name_of(css(".medal")) == "Gold star"
+}
+
+test "a star that can't be saved gets a notice, and is saved with the next change" {
+  set_time_limit(120s)
+  tab = open_game()
+  add_fence(tab, 1, -45)
+  tab.set_storage_full(true)
+  expect tab.count(role(:alert)) == 0
+  run_whole_batch(tab)
+  expect tab.has_text(role(:alert), "save")
+  tab.set_storage_full(false)
+  playing.choose(tab, "Cat")
+  tab.reload()
+  expect tab.name_of(css(".medal")) == "Gold star"
+}
+
+test "the last mold to fill the box is still the starred one after a reload" {
+  set_time_limit(120s)
+  tab = open_game(title: "Your own")
+  playing.add_fences(tab, [20, 55, 45, -20])
+  for length in ["60", "61", "60"] {
+    tab.click("Reshape it")
+    tab.type("Corner 1", length)
+    tab.click("Done")
+    run_whole_batch(tab)
+    tab.reload()
+    tab.click("Reshape it")
+    tab.type("Corner 1", "80")
+    tab.click("Back to my starred shape")
+    expect tab.value("Corner 1") == length
+    tab.click("Done")
+  }
 }
 
 test "another tab calls off a batch only by changing its fences" {
@@ -95,4 +137,28 @@ test "a full box gives no star to a shape that another tab has just molded" {
   expect tab.count(css(".medal")) == 0
   tab.click("Reshape it")
   expect tab.value("Balance across") == "-8"
+}
+
+// The page wrote this when it kept its stars and fences under one key.
+const one_key_save = `{"last_kind":"homemade","lines":{"cordial":{"stations":[null,{"steer":"down","slant":45},{"steer":"up","slant":45},null,null]},"drop":{"stations":[{"steer":"down","slant":20},{"steer":"up","slant":70},null,null,null]},"homemade":{"stations":[{"steer":"down","slant":20},{"steer":"down","slant":55},{"steer":"down","slant":45},{"steer":"up","slant":20},null]}},"medals":{"cordial":"silver","drop":"gold"},"own_mold":{"lengths":[70,34,50,88,44,88,50,34],"across":8,"down":8},"own_medals":[[{"corners":[{"x":0,"y":-60,"radius":10},{"x":24,"y":-24,"radius":10},{"x":50,"y":0,"radius":10},{"x":62,"y":62,"radius":10},{"x":0,"y":44,"radius":10},{"x":-62,"y":62,"radius":10},{"x":-50,"y":0,"radius":10},{"x":-24,"y":-24,"radius":10}],"balance":{"x":8,"y":8}},"gold"]],"starred_mold":{"lengths":[60,34,50,88,44,88,50,34],"across":8,"down":8}}`
+
+test "an earlier page's fences and stars open, and a new star can only better them" {
+  set_time_limit(120s)
+  tab = open_game()
+  tab.store(:local, storage_key, one_key_save)
+  tab.reload()
+  expect fences(tab) == ["20° down", "55° down", "45° down", "20° up"]
+  expect stars_shown(tab) == ["Drop gold", "Cordial silver"]
+  tab.click("Reshape it")
+  tab.click("Back to my starred shape")
+  tab.click("Done")
+  add_fence(tab, 5, -20)
+  run_whole_batch(tab)
+  expect tab.has_text(css(".verdict"), "It can be done with 4 fences.")
+  playing.choose(tab, "Cordial")
+  expect fences(tab) == ["45° down", "45° up"]
+  tab.click("Remove fence 2")
+  run_whole_batch(tab)
+  tab.reload()
+  expect stars_shown(tab) == ["Cordial gold", "Drop gold", "Your own gold"]
 }

@@ -3,7 +3,7 @@
 // A browser tells a window of another's save a moment late. To choose that moment, each of these
 // windows has a storage of its own, and the test carries the saves between them.
 import test_tabs { BrowserTab, css, open_tab }
-import ./playing { add_fence, add_fences, choose, fences, run_whole_batch, saves }
+import ./playing { add_fence, add_fences, choose, fences, run_whole_batch, saves, stars_shown }
 
 with test_tabs
 
@@ -29,12 +29,6 @@ fn overlap(earlier: BrowserTab, later: BrowserTab, steps: fn()) {
   }
 }
 
-// Each star in the row of chocolates, as in "Cordial gold".
-fn stars(tab: BrowserTab) -> List<Text> {
-  tab.texts(css("[role=tab]:has(.gold)")).map(title => "{title} gold")
-    + tab.texts(css("[role=tab]:has(.medal:not(.gold))")).map(title => "{title} silver")
-}
-
 test "a star outlasts a slider's save that began before it and landed after" {
   set_time_limit(120s)
   (first, second) = (open_window("first"), open_window("second"))
@@ -51,9 +45,9 @@ test "a star outlasts a slider's save that began before it and landed after" {
   })
 
   for tab in [first, second] {
-    expect stars(tab) == ["Cordial gold"]
+    expect stars_shown(tab) == ["Cordial gold"]
     tab.reload()
-    expect stars(tab) == ["Cordial gold"] and fences(tab) == ["75° down"]
+    expect stars_shown(tab) == ["Cordial gold"] and fences(tab) == ["75° down"]
   }
 }
 
@@ -91,7 +85,7 @@ test "whatever another window saves as a star is earned, and in either order, bo
         choose(other, title)
         add_fence(other, 5, -20)
         run_whole_batch(other)
-        expect stars(other) == ["{title} silver"]
+        expect stars_shown(other) == ["{title} silver"]
       }
     }
   })
@@ -105,9 +99,9 @@ test "whatever another window saves as a star is earned, and in either order, bo
 
   var expected: List<Text> = ["{title} gold"]
   if deed == :win_another { expected.insert(0, "Cordial gold") }
-  expect stars(winner) == expected and stars(other) == expected
+  expect stars_shown(winner) == expected and stars_shown(other) == expected
   other.reload()
-  expect stars(other) == expected
+  expect stars_shown(other) == expected
   if deed == :turn_a_fence {
     choose(other, "Cordial")
     expect fences(other) == ["70° down"]

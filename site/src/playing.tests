@@ -94,3 +94,9 @@ pub fn saves(tab: BrowserTab) -> Map<Text, Text?> {
 pub fn plus(tab: BrowserTab, number: Int, second: Fence) -> Vector {
   floor.pivot(Line {}.with_fence(1, second), number - 1) * scale(tab, ".belt")
 }
+
+// Each star in the row of chocolates, as in "Cordial gold". The gold ones come first.
+pub fn stars_shown(tab: BrowserTab) -> List<Text> {
+  tab.texts(css("[role=tab]:has(.gold)")).map(title => "{title} gold")
+    + tab.texts(css("[role=tab]:has(.medal:not(.gold))")).map(title => "{title} silver")
+}

@@ -13,6 +13,10 @@ fn finished(saved: Progress, kind: Kind) -> Batch {
   counted
 }
 
+fn Progress.award(edit self, kind: Kind, counted: Batch) {
+  if @star_for(kind, counted) is some(star) { @collect([star]) }
+}
+
 fn star_count(saved: Progress) -> Int { saved.medals.size + saved.own_medals.size }
 
 fn at_par(kind: Kind) -> Progress {

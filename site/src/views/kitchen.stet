@@ -114,12 +114,6 @@ view Measure(name: Str, low: Int, high: Int, now: Int, on.slide: F64) {
   <label>
     {name}
     <span class="reading" aria-hidden="true">"{now}"</span>
-    <Slider
-      aria-label={name}
-      min={low}
-      max={high}
-      now={now}
-      on.slide={on.slide(F64(value))}
-    />
+    <Slider aria-label={name} min={low} max={high} now={now} on.slide={on.slide(F64(value))}/>
   </label>
 }
