@@ -1,7 +1,7 @@
 // A batch's buttons move the page, and the next tap isn't aimed at what's then under it.
 import test_tabs { BrowserTab, css, wait }
-import ./playing { counts, fences, open_phone, plus, run_whole_batch }
-import ./rules/samples { up }
+import ./playing { counts, fences, open_phone, plus, run_whole_batch, saves, toggle_chart }
+import ./rules/samples { down, up }
 import ./scene/vector { Vector, at }
 
 with test_tabs
@@ -42,4 +42,105 @@ test "a double tap on Same dozen again builds nothing, and the repeat rides to i
   tab.finger_down(css(".belt"), spot.x, spot.y)
   tab.finger_up()
   expect fences(tab) == ["45° up", "45° down"] and tab.is_visible("Remove fence 5")
+}
+
+// The finger slips a little, which is enough to turn a fence that it's holding.
+fn tap_belt(tab: BrowserTab, spot: Vector) {
+  tab.hover(css(".belt"))
+  tab.finger_down(css(".belt"), spot.x, spot.y)
+  tab.finger_move(css(".belt"), spot.x + 2.0, spot.y)
+  tab.finger_up()
+}
+
+test "for half a second after any of the three buttons moves the page, no tap changes a fence" {
+  set_time_limit(300s)
+  button = each("Run a batch of 12", again, "Skip to the end")
+  tab = open_phone(664)
+  tab.click("Clear")
+  tab.click("Add fence 2")
+  tab.click("Hint")
+  toggle_chart(tab, 3)
+  tab.click("Run a batch of 12")
+  if button != "Skip to the end" { tab.click("Skip to the end") }
+  tab.scroll_by(css(".belt"), -2000.0, 0.0)
+  scroll_to_top(tab)
+  saved = saves(tab)
+  tab.tap(button)
+  wait(100ms)
+  tap_belt(tab, plus(tab, 3, down(45)))
+  tap_belt(tab, plus(tab, 2, down(45)) + at(20.0, 0.0))
+  expect saves(tab) == saved
+  for control in [
+    "Add fence 5", "Flip fence 2", "Remove fence 2", "Slant of fence 2", "80° up",
+    css(".chart tbody td:nth-child(4)"), "Clear", "Do it", "Undo",
+  ] {
+    tab.tap(control)
+    expect saves(tab) == saved
+  }
+
+  expect tab.value("Slant of fence 2") == "45"
+  wait(450ms)
+  tab.tap("Flip fence 2")
+  expect fences(tab) == ["45° up"]
+  tab.tap("Undo")
+  expect fences(tab) == ["45° down"]
+}
+
+test "a finger that lands within the half second builds nothing, however late it lifts" {
+  set_time_limit(120s)
+  tab = open_full_box()
+  tab.tap(again)
+  wait(450ms)
+  spot = plus(tab, 5, up(45))
+  tab.finger_down(css(".belt"), spot.x, spot.y)
+  wait(1s)
+  tab.finger_up()
+  expect fences(tab) == ["45° up"]
+}
+
+test "a double click builds nothing either" {
+  set_time_limit(120s)
+  tab = open_full_box()
+  for _ in 0..2 {
+    page = tab.bounding_box(css("html"))
+    tab.point_at(css("html"), 180.0 - page.x, 415.0 - page.y)
+    tab.pointer_down()
+    tab.pointer_up()
+    wait(250ms)
+  }
+
+  expect fences(tab) == ["45° up"] and tab.is_visible("Skip to the end")
+}
+
+type Aimed = key | mouse | drag
+
+test "a key, a mouse that has moved or a drag needn't wait, even after a tap that was ignored" {
+  set_time_limit(120s)
+  tab = open_full_box()
+  tab.tap(again)
+  wait(100ms)
+  tab.tap("Remove fence 2")
+  match each(Aimed.key, Aimed.mouse, Aimed.drag) {
+    :key => tab.press_in("Flip fence 2", "enter")
+    :mouse => tab.click("Flip fence 2")
+    :drag => playing.swipe(tab, css(".belt"), plus(tab, 2, up(45)), at(-40.0, -40.0))
+  }
+
+  expect fences(tab) == ["45° down"]
+}
+
+// The belt fits this screen, but the card above it grows when the box is full.
+test "a tap has to wait only if the page has moved, whether or not that was by scrolling" {
+  set_time_limit(120s)
+  tab = open_phone(1100, width: 1000)
+  tab.tap("Run a batch of 12")
+  wait(100ms)
+  tab.tap("Flip fence 2")
+  expect fences(tab) == ["45° up"]
+  tab.tap("Run a batch of 12")
+  before = tab.bounding_box(css(".belt"))
+  tab.tap("Skip to the end")
+  wait(100ms)
+  tab.tap("Flip fence 2")
+  expect fences(tab) == ["45° up"] and tab.bounding_box(css(".belt")).y > before.y
 }
