@@ -123,7 +123,7 @@ test "a key, a mouse that has moved or a drag needn't wait, even after a tap tha
   match each(Aimed.key, Aimed.mouse, Aimed.drag) {
     :key => tab.press_in("Flip fence 2", "enter")
     :mouse => tab.click("Flip fence 2")
-    :drag => playing.swipe(tab, css(".belt"), plus(tab, 2, up(45)), at(-40.0, -40.0))
+    :drag => playing.swipe(tab, css(".belt"), plus(tab, 2, up(45)), at(40.0, 40.0))
   }
 
   expect fences(tab) == ["45° down"]

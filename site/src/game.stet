@@ -1,6 +1,7 @@
 // What the player has chosen and built, and the batch that's on the belt.
 import storage
 import widgets/toasts
+import ./presses
 import ./rules/angle { Angle }
 import ./rules/assortment { Kind }
 import ./rules/batch { Batch, dozen }
@@ -91,7 +92,7 @@ fn clear_away_batch() {
 }
 
 pub fn set_fence(station: Station, to: Fence?) {
-  if @built.stations[station] == to { return }
+  if presses.is_stray or @built.stations[station] == to { return }
   name = @kind.name
   @saved.change(it => it.lines.get_or_insert(name, Line {}).stations[station] = to)
 }
@@ -108,7 +109,9 @@ pub fn go_back_to_starred() {
   })
 }
 
-pub fn clear_belt() { replace_line(@kind, Line {}, "Cleared") }
+pub fn clear_belt() {
+  if not presses.is_stray { replace_line(@kind, Line {}, "Cleared") }
+}
 
 // Fences may have been built since a Clear, here or in another tab, so an Undo can be undone too.
 action replace_line(of: Kind, take wanted: Line, verb: Literal) {
@@ -116,8 +119,10 @@ action replace_line(of: Kind, take wanted: Line, verb: Literal) {
 
   displaced = @saved.change(it => replace(edit it.lines.get_or_insert(of.name, Line {}), wanted))
   if displaced.fences().is_empty() or displaced == wanted { return }
-  if await toasts.show_with_button("{verb} the fences for {of.title}.", "Undo") {
-    replace_line(of, displaced, "Replaced")
+
+  // A stray tap takes the toast away, so the offer is made again.
+  while await toasts.show_with_button("{verb} the fences for {of.title}.", "Undo") {
+    if not presses.is_stray { return replace_line(of, displaced, "Replaced") }
   }
 }
 

@@ -2,7 +2,7 @@
 import ./vector { Vector, at }
 
 // In the screen's pixels. A browser has begun to scroll by then, if it's going to.
-const wobble = 16.0
+pub const wobble = 16.0
 
 // The way that a finger set off. It stays so, wherever the finger goes next.
 pub type Course = still | sideways | scrolling

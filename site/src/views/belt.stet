@@ -1,9 +1,11 @@
 // The moving picture of the belt.
 import browser
+import page
 import ../game
 import ../paint/chocolate { Sprite }
 import ../paint/factory { Factory }
 import ../paint/ink
+import ../presses
 import ../scene/floor
 import ../scene/route { Route }
 import ../words
@@ -49,11 +51,15 @@ fn is_too_wide() -> Bool {
 pub action show_the_box() {
   restart if running
 
+  before = page.rect("canvas.belt")
+
   // The card above the belt may be about to change its height.
   await next_draw()
   if is_too_wide() {
     document.element("canvas.belt").scroll_into_view(block: :nearest, inline: :end)
   }
+
+  if page.rect("canvas.belt") != before { presses.page_has_jumped() }
 }
 
 fn animate(canvas: HTMLCanvasElement) {
