@@ -1,6 +1,8 @@
 // A batch's buttons move the page, and the next tap isn't aimed at what's then under it.
 import test_tabs { BrowserTab, css, wait }
-import ./playing { counts, fences, open_phone, plus, run_whole_batch, saves, toggle_chart }
+import ./playing {
+  add_fence, counts, fences, open_phone, plus, run_whole_batch, saves, toggle_chart,
+}
 import ./rules/samples { down, up }
 import ./scene/vector { Vector, at }
 
@@ -143,4 +145,19 @@ test "a tap has to wait only if the page has moved, whether or not that was by s
   wait(100ms)
   tab.tap("Flip fence 2")
   expect fences(tab) == ["45° up"] and tab.bounding_box(css(".belt")).y > before.y
+}
+
+// These fences put station 4's + at the foot of the belt, and the card above shrinks when the full
+// box is cleared away.
+test "a tap on a + doesn't also press the control that its new fence moves under the finger" {
+  set_time_limit(120s)
+  tab = open_phone(1100)
+  tab.click("Remove fence 2")
+  for (number, slant) in [(1, 80), (2, 80), (3, 80), (5, -45)] { add_fence(tab, number, slant) }
+  run_whole_batch(tab)
+  wait(1s)
+  spot = at(780.0, 400.0) * playing.scale(tab, ".belt")
+  tab.finger_down(css(".belt"), spot.x, spot.y)
+  tab.finger_up()
+  expect fences(tab)[3..] == ["45° down", "45° up"]
 }
