@@ -27,6 +27,8 @@ pub view Belt() {
   }
 
   <p class="instruction">{words.instruction}</p>
+
+  // A tap on the belt sends no click, since a new fence can move a button under the finger.
   <canvas
     class="belt"
     class.in-reach={grip.is_in_reach}
@@ -38,6 +40,7 @@ pub view Belt() {
     on.pointerup={grip.release(event)}
     on.pointercancel={grip.cancel()}
     on.touchmove={if grip.is_held { event.prevent_default() }}
+    on.touchend={event.prevent_default()}
     on.mount={await animate(element)}
   ></canvas>
 }
