@@ -4,7 +4,7 @@ import test_tabs { BrowserTab, css, role, wait }
 import ./playing {
   add_fences, choose, counts, fences, open_phone, plus, run_whole_batch, saves, swipe,
 }
-import ./rules/samples { up }
+import ./rules/samples { down, up }
 import ./scene/vector { Vector, at, toward }
 
 with test_tabs
@@ -163,5 +163,27 @@ test "wherever a swipe starts, off a built fence and whichever way it goes, it c
       expect tab.screen() == shown and saves(tab) == saved
       if tab.bounding_box(belt) != before { scroll_to(tab, "Add fence {number}") }
     }
+  }
+}
+
+// A test's page stops as soon as the finger lifts, so the event stands in for one that glides on.
+test "a touch that stops a gliding page changes nothing, and the next tap does" {
+  set_time_limit(300s)
+  target = each(css(".belt"), "Slant of fence 2", "Trial piece's angle", "Corner 1")
+  tab = open_phone(800)
+  if target == "Corner 1" {
+    choose(tab, "Your own")
+    tab.click("Reshape it")
+  }
+
+  scroll_to(tab, target)
+  spot = if target == css(".belt") { plus(tab, 3, down(45)) } else { along(tab, target, 0.8) }
+  shown = tab.screen()
+  swipe(tab, target, spot, at(0.0, -30.0))
+  tab.fire_event(css(".bench"), "scroll")
+  for is_gliding in [true, false] {
+    tab.finger_down(target, spot.x, spot.y)
+    tab.finger_up()
+    expect (tab.screen() == shown) == is_gliding
   }
 }
