@@ -44,7 +44,8 @@ Scrolling never changes a fence or the mold. A pen counts as a finger.
 
 - A swipe up or down from a slider only scrolls. A tap sets it as the finger lifts, and a drag does once it has gone 16 pixels, more sideways than up or down.
 - A swipe from a + only scrolls. A finger adds a fence only by a tap, as it lifts, and turns one that's already built.
-- For half a second after Run a batch of 12, Same dozen again or Skip to the end moves the page, a tap changes no fence, wherever it lands and however late it lifts. Nor does the second half of a double click. A drag, a key or a mouse that has moved needn't wait.
+- A touch that stops the page while it's gliding from a swipe isn't a tap.
+- For half a second after Run a batch of 12, Same dozen again or Skip to the end moves the page, a tap changes no fence and sets no slider, wherever it lands and however late it lifts. Nor does the second half of a double click. A drag, a key or a mouse that has moved needn't wait.
 
 ## The rules, and how they're kept
 

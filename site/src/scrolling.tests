@@ -166,7 +166,7 @@ test "wherever a swipe starts, off a built fence and whichever way it goes, it c
   }
 }
 
-// A test's page stops as soon as the finger lifts, so the event stands in for one that glides on.
+// A test's page never glides, so it's sent what a flick would send: a cancel, and then a scroll.
 test "a touch that stops a gliding page changes nothing, and the next tap does" {
   set_time_limit(300s)
   target = each(css(".belt"), "Slant of fence 2", "Trial piece's angle", "Corner 1")
@@ -179,8 +179,9 @@ test "a touch that stops a gliding page changes nothing, and the next tap does" 
   scroll_to(tab, target)
   spot = if target == css(".belt") { plus(tab, 3, down(45)) } else { along(tab, target, 0.8) }
   shown = tab.screen()
-  swipe(tab, target, spot, at(0.0, -30.0))
-  tab.fire_event(css(".bench"), "scroll")
+  tab.finger_down(target, spot.x, spot.y)
+  tab.cancel_touch()
+  tab.fire_event(target, "scroll")
   for is_gliding in [true, false] {
     tab.finger_down(target, spot.x, spot.y)
     tab.finger_up()

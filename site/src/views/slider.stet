@@ -1,5 +1,6 @@
 // A slider that a finger can scroll from. The browser's own jumps to a finger as soon as it lands.
 import browser
+import ../presses
 import ../scene/touch { Touch }
 
 pub view Slider(now: Int, on.slide: Int, ...input) {
@@ -21,7 +22,8 @@ pub view Slider(now: Int, on.slide: Int, ...input) {
   }
 
   fn lift() {
-    if @finger.take()?.course == :still and @held_back is some(wanted) { on.slide(wanted) }
+    is_tap = @finger.take()?.course == :still and not presses.is_stray
+    if is_tap and @held_back is some(wanted) { on.slide(wanted) }
   }
 
   // The browser can go on moving the knob after it has canceled the pointer, until the touch ends.
