@@ -127,3 +127,31 @@ test "a preview keeps up with another tab, and a choice keeps that tab's fences"
   tab.click("70° up")
   expect fences(other) == ["20° up", "70° up"] and not is_open(other)
 }
+
+test "Enter or Space builds the column that's previewed, by the pointer or by the keys" {
+  set_time_limit(120s)
+  (key, is_pointer_last) = (each("enter", "space"), each(true, false))
+  tab = open_as_newcomer()
+  toggle_chart(tab, 2)
+  if not is_pointer_last { tab.hover("45° up") }
+  tab.press("right")
+  if is_pointer_last { tab.hover("45° up") }
+  tab.press(key)
+  (built, packed) = if is_pointer_last { ("45° up", 360) } else { ("50° down", 0) }
+  expect fences(tab) == [built] and previews(tab) == ["Preview: {built} at station 2"]
+  tab.press("escape")
+  expect tab.name_of(css("#braid")).ends_with(" {packed} of 360 packed.")
+}
+
+test "in a chart that has just opened, Enter builds nothing until a column is pointed at" {
+  set_time_limit(120s)
+  tab = open_chart("Fish", [20, 70], 3)
+  tab.hover(css(".exception"))
+  tab.press("enter")
+  expect fences(tab) == ["20° down", "70° down"]
+  tab.hover("30° down")
+  tab.press("enter")
+  expect fences(tab) == ["20° down", "70° down", "30° down"] and tab.is_visible("Remove fence 3")
+  tab.press("escape")
+  expect tab.name_of(css("#braid")).ends_with(" 360 of 360 packed.")
+}
