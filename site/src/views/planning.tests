@@ -1,5 +1,6 @@
+import random
 import test_tabs { BrowserTab, css, wait }
-import ../charting { cell_under, is_open, marked, open_as_newcomer, open_chart }
+import ../charting { cell_under, headings, is_open, marked, open_as_newcomer, open_chart }
 import ../playing { color, counts, fences, toggle_chart }
 
 with test_tabs
@@ -154,4 +155,44 @@ test "in a chart that has just opened, Enter builds nothing until a column is po
   expect fences(tab) == ["20° down", "70° down", "30° down"] and tab.is_visible("Remove fence 3")
   tab.press("escape")
   expect tab.name_of(css("#braid")).ends_with(" 360 of 360 packed.")
+}
+
+test "however the pointer and the keys have taken turns, a key builds what's previewed" {
+  set_time_limit(300s)
+  tab = open_chart("Drop", [20, 20], 2)
+  columns = headings(tab)
+  var rng = random.new(each(1, 2))
+  for _ in 0..25 {
+    match rng.below(6) {
+      0 | 1 => tab.hover(cell_under(tab, columns[rng.below(columns.size)], ".packed"))
+      2 => tab.hover(css(".exception"))
+      3 => tab.press(["left", "right", "home", "end"][rng.below(4)])
+      4 => tab.click(columns[rng.below(columns.size)])
+      else => tab.click(css("#chart-title"))
+    }
+
+    key = ["enter", "space", "shift+enter"][rng.below(3)]
+    in_focus = tab.texts(css(".chart button:focus")).first()
+    tried = tab.texts(css(".chart th.previewed")).first()
+    chosen = if tried is none or (key == "space" and in_focus is none) { in_focus } else { tried }
+    expected = chosen else fences(tab)[1]
+    tab.press(key)
+    expect fences(tab) == ["20° down", expected]
+  }
+}
+
+test "with the focus elsewhere, or held down since the chart opened, a key builds no preview" {
+  set_time_limit(120s)
+  tab = open_as_newcomer()
+  tab.focus("Chart for station 3")
+  tab.key_down("enter")
+  tab.hover("30° up")
+  tab.key_repeat("enter")
+  tab.key_up("enter")
+  tab.focus("Flip fence 2")
+  tab.hover("35° up")
+  for (key, flipped) in [("enter", "45° up"), ("space", "45° down")] {
+    tab.press(key)
+    expect fences(tab) == [flipped] and previews(tab) == ["Preview: 35° up at station 3"]
+  }
 }
