@@ -34,7 +34,8 @@ Every station has one, with a fence or without. One is open at a time, and it fo
 - A **row** is the pieces that leave the nearest earlier fence on one side, with how many of the 360 starting angles do. A row with 0 is dimmed, but still filled in. With no earlier fence, a row is the pieces that would settle on that side here.
 - A **cell** gives the side that its row's pieces would settle on here. A band of one letter ends at a tipping point. A tick means that they'd be packed, with the later fences as they stand.
 - The **totals** are the ropes that would leave this fence, and the angles that the whole line would pack.
-- Point at a column, or reach it with the arrow keys, to **preview** that line in the braid. All else goes by the fences that are built. Press the column, or Enter, to build it.
+- Point at a column, or reach it with the arrow keys, to **preview** that line in the braid. All else goes by the fences that are built. Press a column to build it.
+- While the focus is in the chart, Enter builds the previewed column, and so does Space on a column. With no preview, they build the column that has the focus, if any does.
 
 To plan forward from the hopper, look for a column in which rows share a letter. To plan back from the box, build the last fence first, and steer every row to a tick.
 

@@ -45,7 +45,10 @@ view StationChart(station: Station) {
     aria-labelledby="chart-title"
     autofocus
     on.mount={await bring_into_view()}
-    on.keydown={planning.press_key(event)}
+    on.keydown={
+      planning.press_key(event)
+      planning.choose_by_key(event)
+    }
   >
     <header>
       <h3 id="chart-title">"What each slant would do at station {station + 1}"</h3>

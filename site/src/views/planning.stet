@@ -1,6 +1,7 @@
 // Which station's chart is open, and where the player is in it. None of this is saved.
 //
-// The fences and the stars change only by way of Storage, so only `choose` may use that.
+// The fences and the stars change only by way of Storage, so only the functions that choose a
+// column may use that.
 import widgets/list_keys
 import ../game
 import ../rules/braid
@@ -101,6 +102,17 @@ pub fn press_key(event: KeyEvent) {
     reach(place)
     Window.focus("column-{place}")
     Window.scroll_into_view("column-{place}")
+  }
+}
+
+// With no preview, these keys are left to press the column that has the focus, if any does.
+pub fn choose_by_key(event: KeyEvent) {
+  place = @previewed else return
+  if event.key == "Enter" or (event.key == " " and @focused is not none) {
+    event.prevent_default()
+
+    // The key that opened the chart may still be down.
+    if not event.repeat { choose(place) }
   }
 }
 
