@@ -298,3 +298,10 @@ test "the worktop follows a drag, and only Escape with nothing held closes the k
   tab.press("escape")
   expect tab.count(css(".kitchen")) == 0
 }
+
+test "a piece that rests on a rounded corner has a way to rest, and isn't said to have a flat side" {
+  set_time_limit(120s)
+  tab = open_kitchen()
+  set_mold(tab, Mold { lengths: [30; 8], across: 24, down: 24 })
+  expect advice(tab)[0] == "It has 1 way to rest. It can be packed with 1 fence."
+}
