@@ -1,4 +1,5 @@
 import test_tabs { css, open_tab, role }
+import ./charting
 import ./playing { counts, fences, open_game }
 
 with test_tabs
@@ -58,4 +59,16 @@ test "the counts still add up after random use" {
   tab.run_random_steps(40)
   tab.press("escape")
   expect counts(tab).sum() == 12
+}
+
+test "every chocolate's card counts its ways to rest, which are the rows of its chart" {
+  set_time_limit(120s)
+  tab = open_game()
+  playing.toggle_chart(tab, 1)
+  for title in tab.texts(role(:tab)) {
+    playing.choose(tab, title)
+    count = charting.rows(tab).size
+    ways = if count == 1 { "1 way" } else { "{count} ways" }
+    expect tab.name_of(css(".order canvas")) == "{title}, with {ways} to rest"
+  }
 }
