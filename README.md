@@ -114,12 +114,13 @@ Everything else is only tested: reading the fences off their stations in order, 
 - A fence turns from 20° to 80° in notches of 5°.
 - Since angles are whole degrees, a piece may roll past a side that a turn of under 1.5° would tip it off. That happens to about one mold in fifteen, and to none of the factory's chocolates.
 - There's no friction or bouncing, and a piece always has time to settle. One that's balanced exactly on a corner falls clockwise, whichever corner it is.
+- A piece can rest on a rounded corner, if its balance point lies far enough that way. Such a corner counts as a side, and has a letter. So the kitchen and the card count "ways to rest".
 - Each fence ends in a curl that lays the settled side along the belt. Fences slide across the belt to meet the pieces, so none is missed.
 - The fillings are uneven, so a balance point needn't be at the middle of its outline.
 - A new batch is a dozen pieces at random angles, except that the stubborn exception rides last. Changing a fence or the chocolate calls the batch off, and clears its counts.
 - If your own chocolate has no level side, its pockets are turned to the nearest heading that a fence can give it.
 - If fences have been built since a Clear, its Undo replaces them, and offers an Undo of its own.
-- A mold with no par is told to try fewer flat sides if it has five or more, and otherwise to move its balance point.
+- A mold with no par is told to try fewer flat sides if it has five or more ways to rest, and otherwise to move its balance point.
 - On a screen that's too narrow for the belt, running a batch, repeating one or skipping to its end scrolls once, straight away, to the box and the rejects. The belt's instruction then stands above it, and doesn't scroll.
 - On such a screen, choosing another chocolate scrolls the belt back to the hopper.
 - Pressing Same dozen again disables it, so the focus moves to its card. Tab then reaches Skip to the end.

@@ -6,10 +6,10 @@ with test_tabs
 
 test "choosing a chocolate shows its card" {
   tab = open_tab("/")
-  expect tab.is_visible(role(:img, "Cordial, with 1 flat side"))
+  expect tab.is_visible(role(:img, "Cordial, with 1 way to rest"))
   tab.click(role(:tab, "Heart"))
   expect tab.texts(css(".order h2")) == ["Heart"]
-  expect tab.is_visible(role(:img, "Heart, with 3 flat sides"))
+  expect tab.is_visible(role(:img, "Heart, with 3 ways to rest"))
 }
 
 test "the help opens and closes" {

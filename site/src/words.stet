@@ -65,7 +65,8 @@ pub fn advice(hint: Hint) -> Text {
   }
 }
 
-pub fn side_count(piece: Piece) -> Text { piece.sides().size.with_noun("flat side", "flat sides") }
+// A piece can rest on a rounded corner, so its sides needn't all be flat.
+pub fn ways_to_rest(piece: Piece) -> Text { "{piece.sides().size.with_noun("way", "ways")} to rest" }
 
 pub fn prospects(piece: Piece, par: Int?) -> Text {
   match par {

@@ -38,7 +38,7 @@ pub view Kitchen(on.close) {
     </div>
     <footer>
       <p role="status">
-        "It has {words.side_count(@piece)}. {words.prospects(@piece, solver.par(@piece))}"
+        "It has {words.ways_to_rest(@piece)}. {words.prospects(@piece, solver.par(@piece))}"
       </p>
       <button disabled={not game.can_go_back} on.click={game.go_back_to_starred()}>
         "Back to my starred shape"

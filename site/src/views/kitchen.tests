@@ -88,7 +88,7 @@ test "a symmetrical chocolate can't be packed, and the page says so" {
 
   tab.type("Balance across", "0")
   tab.type("Balance down", "0")
-  expect tab.has_text(css(".kitchen"), "It has 4 flat sides. Five fences can't pack it")
+  expect tab.has_text(css(".kitchen"), "It has 4 ways to rest. Five fences can't pack it")
   tab.click("Done")
   expect tab.is_disabled("Hint") and tab.has_text(css(".order"), "Five fences can't pack it")
 }
@@ -105,14 +105,14 @@ test "a lopsided mold with six sides is told to lose some" {
   set_time_limit(120s)
   tab = open_kitchen()
   set_mold(tab, Mold { lengths: [68, 60, 33, 36, 33, 90, 44, 61], across: -16, down: -12 })
-  expect advice(tab) == ["It has 6 flat sides. {fewer_sides}", fewer_sides]
+  expect advice(tab) == ["It has 6 ways to rest. {fewer_sides}", fewer_sides]
 }
 
 test "a symmetrical mold is told to move its balance point, which works" {
   set_time_limit(120s)
   tab = open_kitchen()
   set_mold(tab, Mold { lengths: [80, 40, 80, 40, 80, 40, 80, 40], across: 0, down: 0 })
-  expect advice(tab) == ["It has 4 flat sides. {move_balance}", move_balance]
+  expect advice(tab) == ["It has 4 ways to rest. {move_balance}", move_balance]
   tab.type("Balance across", "8")
   tab.type("Balance down", "4")
   expect advice(tab)[0].ends_with("It can be packed with 4 fences.")
@@ -137,7 +137,7 @@ test "wherever a mold has no par, the advice goes by its number of sides" {
     saved = json.fill(`{"last_kind": "homemade", "own_mold": ?}`, hopeless_mold(count))
     tab.store(:local, "every-chocolate", saved)
     wanted = if count <= 4 { move_balance } else { fewer_sides }
-    expect advice(tab) == ["It has {count} flat sides. {wanted}", wanted]
+    expect advice(tab) == ["It has {count} ways to rest. {wanted}", wanted]
   }
 }
 

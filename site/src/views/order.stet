@@ -14,7 +14,7 @@ pub view Order() {
     <canvas
       key={game.piece.shape}
       role="img"
-      aria-label="{game.kind.title}, with {words.side_count(game.piece)}"
+      aria-label="{game.kind.title}, with {words.ways_to_rest(game.piece)}"
       on.mount={paint(element)}
     ></canvas>
     <div>
