@@ -107,6 +107,9 @@ The proofs hold for any shape and any fences, in whole degrees. They're about th
 - Proved: earlier versions of the page saved just one homemade star. It goes to the mold that's saved with it, and to no other shape. That mold becomes the starred one.
 - Only tested: that the stars outlast a reload and are the same in every tab, that an earlier version's save is read, and when the button is disabled.
 
+**Scrolling never changes a fence or the mold.**
+- Only tested, with emulated touch: swipes from every slider and every +, a touch that stops a glide, and taps just after the page has moved.
+
 Everything else is only tested: reading the fences off their stations in order, the controls, the scrolling, saving, the words and figures on the page, and the motion between the rules' answers, in which no piece cuts through a blade. The drawings are checked at chosen pixels, and the letters' places on generated molds. The limits on a saved fence or mold are checked as it's read.
 
 ## What the brief left open
@@ -136,11 +139,13 @@ Everything else is only tested: reading the fences off their stations in order, 
 
 ## The code
 
-In site/src, rules/ has the rules, scene/ has the geometry and the motion, paint/ draws on the canvases, and views/ has the markup. game.stet holds the state, apart from the open chart and its preview, which are in views/planning.stet, and the saved stars, which are in stars.stet. rules/proofs/ has the lemmas behind par and the chart.
+In site/src, rules/ has the rules, scene/ has the geometry and the motion, paint/ draws on the canvases, and views/ has the markup. game.stet holds the state, apart from the open chart and its preview, which are in views/planning.stet, and the saved stars, which are in stars.stet. presses.stet notices a tap that can't have been aimed, and every slider is the one in views/slider.stet. rules/proofs/ has the lemmas behind par and the chart.
 
 The page uses Stet's look, icons, tabs, dialog, toasts, tooltips and list_keys. It leaves out these parts:
 - extra/data_table and its grid, since they sort, select and edit records by the row or the cell. The chart has a fixed order, is pointed at and chosen by the whole column, and needs row headings and totals, so it's a plain table.
 - extra/sortable, since a drag turns a fence and doesn't reorder anything.
 - extra/zoomable, since its drag would compete with a fence's. On a phone the belt scrolls sideways.
 - extra/undo, since only Clear loses more than one fence, and its toast undoes that.
+- widgets/range_slider, since it has two thumbs.
+- storage.records for the stars, since its saves and its first reading come a moment late, and a star should be there for a reload at once.
 - widgets/shortcuts, since the only shortcut is Escape, which takes back a drag of a fence or of a mold's handle, or else closes the chart.
