@@ -169,21 +169,23 @@ test "wherever a swipe starts, off a built fence and whichever way it goes, it c
 // A test's page never glides, so it's sent what a flick would send: a cancel, and then a scroll.
 test "a touch that stops a gliding page changes nothing, and the next tap does" {
   set_time_limit(300s)
-  target = each(css(".belt"), "Slant of fence 2", "Trial piece's angle", "Corner 1")
+  worktop = css("#worktop")
+  target = each(css(".belt"), "Slant of fence 2", "Trial piece's angle", "Corner 1", worktop)
   tab = open_phone(800)
-  if target == "Corner 1" {
+  if target == "Corner 1" or target == worktop {
     choose(tab, "Your own")
     tab.click("Reshape it")
   }
 
   scroll_to(tab, target)
-  spot = if target == css(".belt") { plus(tab, 3, down(45)) } else { along(tab, target, 0.8) }
+  spot = if target == css(".belt") { plus(tab, 3, down(45)) } else { along(tab, target, 0.78) }
   shown = tab.screen()
   tab.finger_down(target, spot.x, spot.y)
   tab.cancel_touch()
   tab.fire_event(target, "scroll")
   for is_gliding in [true, false] {
     tab.finger_down(target, spot.x, spot.y)
+    tab.finger_move(target, spot.x + 2.0, spot.y)
     tab.finger_up()
     expect (tab.screen() == shown) == is_gliding
   }
