@@ -98,6 +98,7 @@ pub fn set_fence(station: Station, to: Fence?) {
 }
 
 pub fn reshape(handle: Handle, point: Vector) {
+  if presses.is_stray { return }
   @saved.change(it => it.remold(handles.pulled(it.own_mold, handle, point)))
 }
 
