@@ -41,7 +41,9 @@ pub fn listen() {
 
 fn point_of(event: browser.PointerEvent) -> Vector { at(event.client_x, event.client_y) }
 
-fn is_elsewhere(event: browser.PointerEvent) -> Bool { (point_of(event) - @spot).length() >= wobble }
+fn is_elsewhere(event: browser.PointerEvent) -> Bool {
+  (point_of(event) - @spot).length() >= wobble
+}
 
 // A mouse is stray only in a double click.
 fn press(event: browser.PointerEvent) {

@@ -66,7 +66,9 @@ pub fn advice(hint: Hint) -> Text {
 }
 
 // A piece can rest on a rounded corner, so its sides needn't all be flat.
-pub fn ways_to_rest(piece: Piece) -> Text { "{piece.sides().size.with_noun("way", "ways")} to rest" }
+pub fn ways_to_rest(piece: Piece) -> Text {
+  "{piece.sides().size.with_noun("way", "ways")} to rest"
+}
 
 pub fn prospects(piece: Piece, par: Int?) -> Text {
   match par {
