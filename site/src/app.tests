@@ -1,6 +1,6 @@
 import test_tabs { css, open_tab, role }
-import ./charting
-import ./playing { counts, fences, open_game }
+import ./chart_helpers
+import ./helpers { counts, fences, open_game }
 
 with test_tabs
 
@@ -64,10 +64,10 @@ test "the counts still add up after random use" {
 test "every chocolate's card counts its ways to rest, which are the rows of its chart" {
   set_time_limit(120s)
   tab = open_game()
-  playing.toggle_chart(tab, 1)
+  helpers.toggle_chart(tab, 1)
   for title in tab.texts(role(:tab)) {
-    playing.choose(tab, title)
-    count = charting.rows(tab).size
+    helpers.choose(tab, title)
+    count = chart_helpers.rows(tab).size
     ways = if count == 1 { "1 way" } else { "{count} ways" }
     expect tab.name_of(css(".order canvas")) == "{title}, with {ways} to rest"
   }

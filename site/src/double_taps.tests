@@ -1,6 +1,6 @@
 // A batch's buttons move the page, and the next tap isn't aimed at what's then under it.
 import test_tabs { BrowserTab, css, wait }
-import ./playing {
+import ./helpers {
   add_fence, counts, fences, open_phone, plus, run_whole_batch, saves, toggle_chart,
 }
 import ./rules/samples { down, up }
@@ -125,7 +125,7 @@ test "a key, a mouse that has moved or a drag needn't wait, even after a tap tha
   match each(Aimed.key, Aimed.mouse, Aimed.drag) {
     :key => tab.press_in("Flip fence 2", "enter")
     :mouse => tab.click("Flip fence 2")
-    :drag => playing.swipe(tab, css(".belt"), plus(tab, 2, up(45)), at(40.0, 40.0))
+    :drag => helpers.swipe(tab, css(".belt"), plus(tab, 2, up(45)), at(40.0, 40.0))
   }
 
   expect fences(tab) == ["45° down"]
@@ -156,7 +156,7 @@ test "a tap on a + doesn't also press the control that its new fence moves under
   for (number, slant) in [(1, 80), (2, 80), (3, 80), (5, -45)] { add_fence(tab, number, slant) }
   run_whole_batch(tab)
   wait(1s)
-  spot = at(780.0, 400.0) * playing.scale(tab, ".belt")
+  spot = at(780.0, 400.0) * helpers.scale(tab, ".belt")
   tab.finger_down(css(".belt"), spot.x, spot.y)
   tab.finger_up()
   expect fences(tab)[3..] == ["45° down", "45° up"]

@@ -1,5 +1,5 @@
 import test_tabs { css, open_tab, role, wait }
-import ./playing { add_fence, counts, fences, open_game, run_whole_batch, stars_shown }
+import ./helpers { add_fence, counts, fences, open_game, run_whole_batch, stars_shown }
 
 with test_tabs
 
@@ -39,7 +39,7 @@ test "the chocolate, its fences and the stars outlast a reload" {
   tab = open_game()
   add_fence(tab, 1, -45)
   run_whole_batch(tab)
-  playing.choose(tab, "Cat")
+  helpers.choose(tab, "Cat")
   add_fence(tab, 4, 70)
   tab.reload()
   expect tab.texts(css(".order h2")) == ["Cat"] and tab.value("Slant of fence 4") == "70"
@@ -82,7 +82,7 @@ test "a star that can't be saved gets a notice, and is saved with the next chang
   run_whole_batch(tab)
   expect tab.has_text(role(:alert), "save")
   tab.set_storage_full(false)
-  playing.choose(tab, "Cat")
+  helpers.choose(tab, "Cat")
   tab.reload()
   expect tab.name_of(css(".medal")) == "Gold star"
 }
@@ -90,7 +90,7 @@ test "a star that can't be saved gets a notice, and is saved with the next chang
 test "the last mold to fill the box is still the starred one after a reload" {
   set_time_limit(120s)
   tab = open_game(title: "Your own")
-  playing.add_fences(tab, [20, 55, 45, -20])
+  helpers.add_fences(tab, [20, 55, 45, -20])
   for length in ["60", "61", "60"] {
     tab.click("Reshape it")
     tab.type("Corner 1", length)
@@ -109,15 +109,15 @@ test "another tab calls off a batch only by changing its fences" {
   set_time_limit(120s)
   (first, second) = (open_game(), open_tab("/"))
   second.set_frame_rate(4)
-  playing.choose(second, "Fish")
+  helpers.choose(second, "Fish")
   add_fence(first, 1, -45)
   first.click("Run a batch of 12")
   add_fence(second, 2, 30)
   expect first.is_visible("Skip to the end")
-  playing.choose(second, "Cordial")
+  helpers.choose(second, "Cordial")
   second.click("Flip fence 1")
   expect fences(first) == ["45° down"] and not first.is_visible("Skip to the end")
-  playing.choose(first, "Fish")
+  helpers.choose(first, "Fish")
   expect fences(first) == ["30° down"]
 }
 
@@ -155,7 +155,7 @@ test "an earlier page's fences and stars open, and a new star can only better th
   add_fence(tab, 5, -20)
   run_whole_batch(tab)
   expect tab.has_text(css(".verdict"), "It can be done with 4 fences.")
-  playing.choose(tab, "Cordial")
+  helpers.choose(tab, "Cordial")
   expect fences(tab) == ["45° down", "45° up"]
   tab.click("Remove fence 2")
   run_whole_batch(tab)

@@ -3,7 +3,7 @@
 // A browser tells a window of another's save a moment late. To choose that moment, each of these
 // windows has a storage of its own, and the test carries the saves between them.
 import test_tabs { BrowserTab, css, open_tab }
-import ./playing { add_fence, add_fences, choose, fences, run_whole_batch, saves, stars_shown }
+import ./helpers { add_fence, add_fences, choose, fences, run_whole_batch, saves, stars_shown }
 
 with test_tabs
 

@@ -1,7 +1,7 @@
 // Dropping the same dozen again.
 import test_tabs { BrowserTab, css, open_tab, wait }
-import ./charting { open_as_newcomer }
-import ./playing {
+import ./chart_helpers { open_as_newcomer }
+import ./helpers {
   add_fence, add_fences, choose, counts, open_game, repeat_whole_batch, run_whole_batch,
   toggle_chart,
 }
@@ -168,7 +168,7 @@ test "a dozen belongs to one tab, and outlasts another's fences, but not a new s
   there.set_frame_rate(4)
   expect there.is_disabled(again)
   add_fence(there, 2, 45)
-  expect playing.fences(here) == ["20° down", "45° down"]
+  expect helpers.fences(here) == ["20° down", "45° down"]
   expect here.is_enabled(again) and there.is_disabled(again)
   there.click("Reshape it")
   there.type("Balance across", "-8")

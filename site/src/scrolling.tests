@@ -1,7 +1,7 @@
 // Scrolling with a finger changes nothing.
 import random
 import test_tabs { BrowserTab, css, role, wait }
-import ./playing {
+import ./helpers {
   add_fences, choose, counts, fences, open_phone, plus, run_whole_batch, saves, swipe,
 }
 import ./rules/samples { down, up }

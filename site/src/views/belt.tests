@@ -1,6 +1,6 @@
 import test_tabs { BoundingBox, BrowserTab, css, open_tab, wait }
-import ../charting { rows }
-import ../playing { choose, color, counts, run_whole_batch, toggle_chart }
+import ../chart_helpers { rows }
+import ../helpers { choose, color, counts, run_whole_batch, toggle_chart }
 
 with test_tabs
 

@@ -1,5 +1,5 @@
 import test_tabs { css, wait }
-import ../playing { add_fence, color, open_game, set_mold }
+import ../helpers { add_fence, color, open_game, set_mold }
 import ../rules/samples { crowded_mold }
 
 with test_tabs

@@ -1,6 +1,8 @@
 import test_tabs { BrowserTab, css, role, wait }
-import ../charting { cell_under, headings, is_open, marked, open_as_newcomer, open_chart, rows }
-import ../playing { choose, fences, open_game, point, set_mold, toggle_chart }
+import ../chart_helpers {
+  cell_under, headings, is_open, marked, open_as_newcomer, open_chart, rows,
+}
+import ../helpers { choose, fences, open_game, point, set_mold, toggle_chart }
 import ../rules/mold { Mold }
 import ../rules/samples { crowded_mold }
 
@@ -141,7 +143,7 @@ test "the chart follows a reshaping, in another tab or this one, and needs no pa
 test "the keyboard fills the gap in the Heart's line, and a batch then earns gold" {
   set_time_limit(120s)
   tab = open_game(title: "Heart")
-  for (number, slant) in [(1, 20), (3, 60), (4, 80)] { playing.add_fence(tab, number, slant) }
+  for (number, slant) in [(1, 20), (3, 60), (4, 80)] { helpers.add_fence(tab, number, slant) }
   tab.press_in("Chart for station 2", "enter")
   expect rows(tab) == ["A 132", "B 123", "C 105"]
   expect under(tab, "40° down") == "A packed, B packed, C, 3, 255"
@@ -155,7 +157,7 @@ test "the keyboard fills the gap in the Heart's line, and a batch then earns gol
   tab.press("enter")
   expect fences(tab) == ["20° down", "45° down", "60° down", "80° down"]
   expect marked(tab) == ["45° down"] and tab.is_focused("45° down")
-  playing.run_whole_batch(tab)
+  helpers.run_whole_batch(tab)
   expect tab.name_of(css(".medal")) == "Gold star" and is_open(tab)
 }
 
@@ -227,7 +229,7 @@ test "a preview's longer sentence doesn't move the chart under the pointer" {
   set_time_limit(300s)
   tab = open_game(title: "Shell")
   tab.resize(each(320, 390, 930), 800)
-  playing.add_fences(tab, [20, 75, 30, 25, -20])
+  helpers.add_fences(tab, [20, 75, 30, 25, -20])
   toggle_chart(tab, 2)
   before = tab.bounding_box(css(".chart"))
   expect tab.has_text(css(".exception"), "No exceptions.")

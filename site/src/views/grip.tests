@@ -1,5 +1,5 @@
 import test_tabs { css }
-import ../playing { add_fence, fences, open_game, point, scale }
+import ../helpers { add_fence, fences, open_game, point, scale }
 
 with test_tabs
 

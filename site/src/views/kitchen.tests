@@ -1,6 +1,6 @@
 import json
 import test_tabs { BrowserTab, css, open_tab, wait }
-import ../playing { add_fence, color, counts, fences, open_game, run_whole_batch, set_mold }
+import ../helpers { add_fence, color, counts, fences, open_game, run_whole_batch, set_mold }
 import ../rules/samples { random_mold }
 
 with test_tabs

@@ -1,7 +1,7 @@
 import random
 import test_tabs { BrowserTab, css, wait }
-import ../charting { cell_under, headings, is_open, marked, open_as_newcomer, open_chart }
-import ../playing { color, counts, fences, toggle_chart }
+import ../chart_helpers { cell_under, headings, is_open, marked, open_as_newcomer, open_chart }
+import ../helpers { color, counts, fences, toggle_chart }
 
 with test_tabs
 
@@ -29,7 +29,7 @@ test "pointing at a column shows the braid that building it would, until the poi
   foretold = braid_of(tab)
   tab.hover(css(".chart tbody tr:first-child th"))
   expect previews(tab) == [] and braid_of(tab) == before
-  playing.add_fence(tab, 2, -45)
+  helpers.add_fence(tab, 2, -45)
   expect previews(tab) == [] and braid_of(tab) == foretold and foretold[2..] != before[2..]
 }
 
@@ -58,7 +58,7 @@ test "opening, previewing and closing save nothing, and leave a full box as it i
   set_time_limit(120s)
   tab = open_as_newcomer()
   tab.click("Flip fence 2")
-  playing.run_whole_batch(tab)
+  helpers.run_whole_batch(tab)
   saved = tab.stored(:local, "every-chocolate")
   for number in 1..=5 {
     toggle_chart(tab, number)

@@ -1,5 +1,5 @@
 import test_tabs { wait }
-import ../playing { add_fence, choose, color, fences, open_game }
+import ../helpers { add_fence, choose, color, fences, open_game }
 
 with test_tabs
 

@@ -1,5 +1,5 @@
 import test_tabs { BrowserTab, css, wait }
-import ../playing { add_fence, choose, color, counts, open_game, run_whole_batch }
+import ../helpers { add_fence, choose, color, counts, open_game, run_whole_batch }
 
 with test_tabs
 

@@ -1,6 +1,6 @@
 import random
 import test_tabs { BrowserTab, css, open_tab }
-import ../playing { add_fence, choose, counts, fences, open_game, run_whole_batch }
+import ../helpers { add_fence, choose, counts, fences, open_game, run_whole_batch }
 
 with test_tabs
 

@@ -1,6 +1,6 @@
 // Steps that the chart's tests share.
 import test_tabs { BrowserTab, css, open_tab, role }
-import ./playing { add_fences, open_game, toggle_chart }
+import ./helpers { add_fences, open_game, toggle_chart }
 
 pub fn open_as_newcomer() -> BrowserTab {
   tab = open_tab("/")
