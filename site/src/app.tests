@@ -1,11 +1,11 @@
-import test_tabs { css, open_tab, role }
-import ./chart_helpers
-import ./helpers { counts, fences, open_game }
+import test_tabs { css, role }
+import ./chart_helpers { rows }
+import ./helpers { Screen, choose, counts, fences, open_bare_belt, open_page, toggle_chart }
 
 with test_tabs
 
 test "choosing a chocolate shows its card" {
-  tab = open_tab("/")
+  tab = open_page()
   expect tab.is_visible(role(:img, "Cordial, with 1 way to rest"))
   tab.click(role(:tab, "Heart"))
   expect tab.texts(css(".order h2")) == ["Heart"]
@@ -13,7 +13,7 @@ test "choosing a chocolate shows its card" {
 }
 
 test "the help opens and closes" {
-  tab = open_tab("/")
+  tab = open_page()
   tab.click("How it works")
   expect tab.has_text(role(:dialog), "balance point")
   expect tab.has_text(role(:dialog), "it must end exactly on the green line.")
@@ -24,29 +24,27 @@ test "the help opens and closes" {
 }
 
 test "on a small phone, the help opens at its beginning" {
-  tab = open_tab("/")
-  tab.resize(320, 568)
+  tab = open_page(screen: Screen { width: 320, height: 568 })
   tab.click("How it works")
   expect tab.bounding_box(css(".help h2")).y > tab.bounding_box(role(:dialog)).y
 }
 
 test "on a laptop, the help fits without scrolling" {
-  tab = open_tab("/")
-  tab.resize(1280, 800)
+  tab = open_page(screen: Screen { width: 1280, height: 800 })
   tab.click("How it works")
   (button, frame) = (tab.bounding_box("Back to the belt"), tab.bounding_box(role(:dialog)))
   expect button.y + button.height < frame.y + frame.height
 }
 
 test "a newcomer finds one fence, which only needs flipping" {
-  tab = open_tab("/")
+  tab = open_page()
   expect fences(tab) == ["45° down"] and tab.has_text(css(".exception"), "180° off")
   tab.click("Flip fence 2")
   expect tab.has_text(css(".exception"), "No exceptions.")
 }
 
 test "on a phone, only the bench scrolls sideways" {
-  tab = open_game(title: "Your own")
+  tab = open_bare_belt("Your own")
   tab.resize(390, 800)
   expect not tab.overflows_horizontally(css("html")) and tab.overflows_horizontally(css(".bench"))
   tab.click("Reshape it")
@@ -55,7 +53,7 @@ test "on a phone, only the bench scrolls sideways" {
 
 test "the counts still add up after random use" {
   set_time_limit(300s)
-  tab = open_game(title: "Fish")
+  tab = open_bare_belt("Fish")
   tab.run_random_steps(40)
   tab.press("escape")
   expect counts(tab).sum() == 12
@@ -63,11 +61,11 @@ test "the counts still add up after random use" {
 
 test "every chocolate's card counts its ways to rest, which are the rows of its chart" {
   set_time_limit(120s)
-  tab = open_game()
-  helpers.toggle_chart(tab, 1)
+  tab = open_bare_belt("Cordial")
+  toggle_chart(tab, 1)
   for title in tab.texts(role(:tab)) {
-    helpers.choose(tab, title)
-    count = chart_helpers.rows(tab).size
+    choose(tab, title)
+    count = rows(tab).size
     ways = if count == 1 { "1 way" } else { "{count} ways" }
     expect tab.name_of(css(".order canvas")) == "{title}, with {ways} to rest"
   }

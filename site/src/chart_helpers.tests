@@ -1,15 +1,9 @@
 // Steps that the chart's tests share.
-import test_tabs { BrowserTab, css, open_tab, role }
-import ./helpers { add_fences, open_game, toggle_chart }
-
-pub fn open_as_newcomer() -> BrowserTab {
-  tab = open_tab("/")
-  tab.set_frame_rate(4)
-  tab
-}
+import test_tabs { BrowserTab, css, role }
+import ./helpers { add_fences, open_bare_belt, toggle_chart }
 
 pub fn open_chart(title: Str, slants: [Int], number: Int) -> BrowserTab {
-  tab = open_game(title: title)
+  tab = open_bare_belt(title)
   add_fences(tab, slants)
   toggle_chart(tab, number)
   tab

@@ -1,7 +1,8 @@
 // A batch's buttons move the page, and the next tap isn't aimed at what's then under it.
 import test_tabs { BrowserTab, css, wait }
 import ./helpers {
-  add_fence, counts, fences, open_phone, plus, run_whole_batch, saves, toggle_chart,
+  add_fence, counts, fences, open_page, plus, run_whole_batch, saves, scale, swipe, toggle_chart,
+  touch_screen,
 }
 import ./rules/samples { down, up }
 import ./scene/vector { Vector, at }
@@ -24,7 +25,7 @@ fn scroll_to_top(tab: BrowserTab) {
 
 // The Cordial has filled its box, and the page is scrolled to the top.
 fn open_full_box() -> BrowserTab {
-  tab = open_phone(664)
+  tab = open_page(screen: touch_screen(390, 664))
   tab.click("Flip fence 2")
   run_whole_batch(tab)
   scroll_to_top(tab)
@@ -57,7 +58,7 @@ fn tap_belt(tab: BrowserTab, spot: Vector) {
 test "for half a second after any of the three buttons moves the page, no tap changes a fence" {
   set_time_limit(300s)
   button = each("Run a batch of 12", again, "Skip to the end")
-  tab = open_phone(664)
+  tab = open_page(screen: touch_screen(390, 664))
   tab.click("Clear")
   tab.click("Add fence 2")
   tab.click("Hint")
@@ -125,7 +126,7 @@ test "a key, a mouse that has moved or a drag needn't wait, even after a tap tha
   match each(Aimed.key, Aimed.mouse, Aimed.drag) {
     :key => tab.press_in("Flip fence 2", "enter")
     :mouse => tab.click("Flip fence 2")
-    :drag => helpers.swipe(tab, css(".belt"), plus(tab, 2, up(45)), at(40.0, 40.0))
+    :drag => swipe(tab, css(".belt"), plus(tab, 2, up(45)), at(40.0, 40.0))
   }
 
   expect fences(tab) == ["45° down"]
@@ -134,7 +135,7 @@ test "a key, a mouse that has moved or a drag needn't wait, even after a tap tha
 // The belt fits this screen, but the card above it grows when the box is full.
 test "a tap has to wait only if the page has moved, whether or not that was by scrolling" {
   set_time_limit(120s)
-  tab = open_phone(1100, width: 1000)
+  tab = open_page(screen: touch_screen(1000, 1100))
   tab.tap("Run a batch of 12")
   wait(100ms)
   tab.tap("Flip fence 2")
@@ -151,12 +152,12 @@ test "a tap has to wait only if the page has moved, whether or not that was by s
 // box is cleared away.
 test "a tap on a + doesn't also press the control that its new fence moves under the finger" {
   set_time_limit(120s)
-  tab = open_phone(1100)
+  tab = open_page(screen: touch_screen(390, 1100))
   tab.click("Remove fence 2")
   for (number, slant) in [(1, 80), (2, 80), (3, 80), (5, -45)] { add_fence(tab, number, slant) }
   run_whole_batch(tab)
   wait(1s)
-  spot = at(780.0, 400.0) * helpers.scale(tab, ".belt")
+  spot = at(780.0, 400.0) * scale(tab, ".belt")
   tab.finger_down(css(".belt"), spot.x, spot.y)
   tab.finger_up()
   expect fences(tab)[3..] == ["45° down", "45° up"]

@@ -1,15 +1,32 @@
 // Steps that the page's tests share.
-import test_tabs { BrowserTab, css, open_blank_tab, open_tab, role, wait }
+import test_tabs { BrowserTab, css, open_blank_tab, wait }
 import ./rules/fence { Fence }
 import ./rules/line { Line }
 import ./rules/mold { Mold }
 import ./scene/floor
 import ./scene/vector { Vector }
 
-// Opens the page with no fences at all.
-pub fn open_game(title: Str = "Cordial") -> BrowserTab {
-  tab = open_tab("/")
+pub data Screen { width: Int, height: Int, has_touch: Bool = false }
+
+pub fn touch_screen(width: Int, height: Int) -> Screen { Screen { width, height, has_touch: true } }
+
+// Every test opens the page by this. Tabs of one browser share what's saved, so its first tab is a
+// newcomer's.
+pub fn open_page(screen: Screen? = none, browser: Str = "tab") -> BrowserTab {
+  tab = open_blank_tab(browser: browser)
+  if screen is some(wanted) {
+    if wanted.has_touch { tab.add_touch_screen() }
+    tab.resize(wanted.width, wanted.height)
+  }
+
+  tab.visit("/")
   tab.set_frame_rate(4)
+  tab
+}
+
+// A newcomer takes away the one fence that they're given, and chooses this chocolate.
+pub fn open_bare_belt(title: Str) -> BrowserTab {
+  tab = open_page()
   tab.click("Remove fence 2")
   choose(tab, title)
   tab
@@ -65,16 +82,6 @@ pub fn set_mold(tab: BrowserTab, wanted: Mold) {
   for spoke, length in wanted.lengths { tab.type("Corner {spoke + 1}", "{length}") }
   tab.type("Balance across", "{wanted.across}")
   tab.type("Balance down", "{wanted.down}")
-}
-
-// A newcomer's page, on a touch screen.
-pub fn open_phone(height: Int, width: Int = 390) -> BrowserTab {
-  tab = open_blank_tab()
-  tab.add_touch_screen()
-  tab.resize(width, height)
-  tab.visit("/")
-  tab.set_frame_rate(4)
-  tab
 }
 
 // Puts a finger on a point of the target, moves it this far, and lifts it.

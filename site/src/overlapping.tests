@@ -2,16 +2,12 @@
 //
 // A browser tells a window of another's save a moment late. To choose that moment, each of these
 // windows has a storage of its own, and the test carries the saves between them.
-import test_tabs { BrowserTab, css, open_tab }
-import ./helpers { add_fence, add_fences, choose, fences, run_whole_batch, saves, stars_shown }
+import test_tabs { BrowserTab }
+import ./helpers {
+  add_fence, add_fences, choose, fences, open_page, run_whole_batch, saves, stars_shown,
+}
 
 with test_tabs
-
-fn open_window(name: Str) -> BrowserTab {
-  tab = open_tab("/", browser: name)
-  tab.set_frame_rate(4)
-  tab
-}
 
 // Each window acts before it hears of the other, and the later one's saves land last.
 fn overlap(earlier: BrowserTab, later: BrowserTab, steps: fn()) {
@@ -31,7 +27,7 @@ fn overlap(earlier: BrowserTab, later: BrowserTab, steps: fn()) {
 
 test "a star outlasts a slider's save that began before it and landed after" {
   set_time_limit(120s)
-  (first, second) = (open_window("first"), open_window("second"))
+  (first, second) = (open_page(browser: "first"), open_page(browser: "second"))
   overlap(first, second, () => first.click("Flip fence 2"))
   overlap(first, second, () => {
     first.click("Run a batch of 12")
@@ -58,7 +54,7 @@ test "whatever another window saves as a star is earned, and in either order, bo
   title = each("Drop", "Your own")
   slants: List<Int> = if title == "Drop" { [20, -70] } else { [20, 55, 45, -20] }
   deed = Deed.all[each(0..Deed.all.size)]
-  (winner, other) = (open_window("winner"), open_window("other"))
+  (winner, other) = (open_page(browser: "winner"), open_page(browser: "other"))
   overlap(winner, other, () => {
     choose(winner, title)
     add_fences(winner, slants)

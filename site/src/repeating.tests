@@ -1,9 +1,8 @@
 // Dropping the same dozen again.
-import test_tabs { BrowserTab, css, open_tab, wait }
-import ./chart_helpers { open_as_newcomer }
+import test_tabs { BrowserTab, css, wait }
 import ./helpers {
-  add_fence, add_fences, choose, counts, open_game, repeat_whole_batch, run_whole_batch,
-  toggle_chart,
+  add_fence, add_fences, choose, counts, fences, open_bare_belt, open_page, repeat_whole_batch,
+  run_whole_batch, toggle_chart,
 }
 
 with test_tabs
@@ -34,7 +33,7 @@ fn watch(tab: BrowserTab, button: Str) -> List<Bool> {
 
 test "a newcomer repeats a rejected dozen past a flipped fence, and earns gold" {
   set_time_limit(120s)
-  tab = open_as_newcomer()
+  tab = open_page()
   expect tab.is_disabled(again)
   _ = watch(tab, "Run a batch of 12")
   expect counts(tab) == [0, 12, 0] and tab.is_enabled(again)
@@ -54,7 +53,7 @@ test "a newcomer repeats a rejected dozen past a flipped fence, and earns gold" 
 
 test "a repeat packs the same pieces in the same order, until a new dozen is dropped" {
   set_time_limit(300s)
-  tab = open_game(title: "Drop")
+  tab = open_bare_belt("Drop")
   add_fences(tab, [20, -45])
   first = watch(tab, "Run a batch of 12")
   packed = counts(tab)[0]
@@ -73,7 +72,7 @@ test "a repeat packs the same pieces in the same order, until a new dozen is dro
 // rules/batch.tests checks which side each of these pieces is on.
 test "flipping the Heart's second fence packs the pieces that were packed, and more" {
   set_time_limit(120s)
-  tab = open_game(title: "Heart")
+  tab = open_bare_belt("Heart")
   add_fences(tab, [20, -40, 60, 80])
   first = watch(tab, "Run a batch of 12")
   packed = counts(tab)[0]
@@ -86,7 +85,7 @@ test "flipping the Heart's second fence packs the pieces that were packed, and m
 test "a batch that's called off can be repeated, but is never last time" {
   set_time_limit(120s)
   riding_time = each(0s, 6s)
-  tab = open_game(title: "Drop")
+  tab = open_bare_belt("Drop")
   add_fence(tab, 1, 20)
   tab.click("Run a batch of 12")
   wait(riding_time)
@@ -106,7 +105,7 @@ test "a batch that's called off can be repeated, but is never last time" {
 
 test "a lucky dozen earns no star when it's repeated, and the verdict says why" {
   set_time_limit(300s)
-  tab = open_game(title: "Fish")
+  tab = open_bare_belt("Fish")
   add_fences(tab, [80, 65, -25])
 
   // With its second fence flipped, this line packs 311 angles, so about one dozen in five is lucky.
@@ -132,7 +131,7 @@ test "a lucky dozen earns no star when it's repeated, and the verdict says why" 
 }
 
 test "a new dozen that's called off doesn't inherit the old one's count" {
-  tab = open_as_newcomer()
+  tab = open_page()
   run_whole_batch(tab)
   repeat_whole_batch(tab)
   expect last_time(tab) == "0 packed."
@@ -144,7 +143,7 @@ test "a new dozen that's called off doesn't inherit the old one's count" {
 
 test "a dozen outlasts a chart, a Clear, its Undo and choosing the same chocolate" {
   set_time_limit(120s)
-  tab = open_as_newcomer()
+  tab = open_page()
   run_whole_batch(tab)
   toggle_chart(tab, 2)
   tab.click("80° up")
@@ -158,17 +157,16 @@ test "a dozen outlasts a chart, a Clear, its Undo and choosing the same chocolat
 
 test "a dozen belongs to one tab, and outlasts another's fences, but not a new shape or a reload" {
   set_time_limit(120s)
-  here = open_game(title: "Your own")
+  here = open_bare_belt("Your own")
   add_fence(here, 1, 20)
   run_whole_batch(here)
   here.click("Reshape it")
   here.click("Done")
   expect here.is_enabled(again)
-  there = open_tab("/")
-  there.set_frame_rate(4)
+  there = open_page()
   expect there.is_disabled(again)
   add_fence(there, 2, 45)
-  expect helpers.fences(here) == ["20° down", "45° down"]
+  expect fences(here) == ["20° down", "45° down"]
   expect here.is_enabled(again) and there.is_disabled(again)
   there.click("Reshape it")
   there.type("Balance across", "-8")
@@ -181,7 +179,7 @@ test "a dozen belongs to one tab, and outlasts another's fences, but not a new s
 
 test "going back to a shape doesn't bring back its dozen, even one that was riding" {
   set_time_limit(120s)
-  tab = open_game(title: "Your own")
+  tab = open_bare_belt("Your own")
   tab.click("Run a batch of 12")
   if each(true, false) { tab.click("Skip to the end") }
   tab.click("Reshape it")
@@ -191,7 +189,7 @@ test "going back to a shape doesn't bring back its dozen, even one that was ridi
 }
 
 test "the keyboard keeps its place when a repeat disables the button" {
-  tab = open_as_newcomer()
+  tab = open_page()
   run_whole_batch(tab)
   tab.press_in(again, "enter")
   wait(500ms)

@@ -2,7 +2,7 @@
 import random
 import test_tabs { BrowserTab, css, role, wait }
 import ./helpers {
-  add_fences, choose, counts, fences, open_phone, plus, run_whole_batch, saves, swipe,
+  add_fences, choose, counts, fences, open_page, plus, run_whole_batch, saves, swipe, touch_screen,
 }
 import ./rules/samples { down, up }
 import ./scene/vector { Vector, at, toward }
@@ -26,7 +26,7 @@ fn scroll_to(tab: BrowserTab, target: Str) {
 }
 
 fn open_golden_phone() -> BrowserTab {
-  tab = open_phone(664)
+  tab = open_page(screen: touch_screen(390, 664))
   choose(tab, "Your own")
   add_fences(tab, [20, 55, 45, -20])
   run_whole_batch(tab)
@@ -49,7 +49,7 @@ test "a swipe up from a corner's slider scrolls the kitchen, and keeps the mold,
 
 test "a swipe up from a fence's slider scrolls the page, and a drag sideways turns the fence" {
   set_time_limit(120s)
-  (tab, slider) = (open_phone(664), "Slant of fence 2")
+  (tab, slider) = (open_page(screen: touch_screen(390, 664)), "Slant of fence 2")
   tab.type(slider, "20")
   scroll_to(tab, slider)
   before = tab.bounding_box(slider)
@@ -121,7 +121,7 @@ test "a tap, a drag sideways, the mouse and the keys all set a slider, even afte
 
 test "a swipe from a + scrolls while the batch rides on, and a tap adds a fence" {
   set_time_limit(120s)
-  (tab, belt) = (open_phone(800), css(".belt"))
+  (tab, belt) = (open_page(screen: touch_screen(390, 800)), css(".belt"))
   tab.click("Flip fence 2")
   tab.tap("Run a batch of 12")
   wait(1s)
@@ -140,7 +140,7 @@ test "a swipe from a + scrolls while the batch rides on, and a tap adds a fence"
 
 test "wherever a swipe starts, off a built fence and whichever way it goes, it changes nothing" {
   set_time_limit(300s)
-  (tab, belt) = (open_phone(800), css(".belt"))
+  (tab, belt) = (open_page(screen: touch_screen(390, 800)), css(".belt"))
   tab.click("Flip fence 2")
   run_whole_batch(tab)
   wait(1s)
@@ -171,7 +171,7 @@ test "a touch that stops a gliding page changes nothing, and the next tap does" 
   set_time_limit(300s)
   worktop = css("#worktop")
   target = each(css(".belt"), "Slant of fence 2", "Trial piece's angle", "Corner 1", worktop)
-  tab = open_phone(800)
+  tab = open_page(screen: touch_screen(390, 800))
   if target == "Corner 1" or target == worktop {
     choose(tab, "Your own")
     tab.click("Reshape it")

@@ -1,21 +1,12 @@
-import test_tabs { BoundingBox, BrowserTab, css, open_tab, wait }
+import test_tabs { BoundingBox, BrowserTab, css, wait }
 import ../chart_helpers { rows }
-import ../helpers { choose, color, counts, run_whole_batch, toggle_chart }
+import ../helpers { Screen, choose, color, counts, open_page, run_whole_batch, toggle_chart }
 
 with test_tabs
 
 const instruction = "Drag a fence to turn it. Press a + to add one."
 
-data Screen { width: Int, height: Int }
-
 const phone = Screen { width: 390, height: 800 }
-
-fn open_on(screen: Screen) -> BrowserTab {
-  tab = open_tab("/")
-  tab.set_frame_rate(4)
-  tab.resize(screen.width, screen.height)
-  tab
-}
 
 // Whether all of this part of the page shows, through the bench's frame and the window's.
 fn is_in_view(tab: BrowserTab, screen: Screen, part: BoundingBox) -> Bool {
@@ -45,13 +36,13 @@ fn has_painted_words(tab: BrowserTab) -> Bool {
 }
 
 test "on a phone, a newcomer can read the whole instruction" {
-  tab = open_on(phone)
+  tab = open_page(screen: phone)
   expect can_read_the_instruction(tab, phone) and not has_painted_words(tab)
 }
 
 test "on a phone, a newcomer sees the box fill" {
   set_time_limit(120s)
-  tab = open_on(phone)
+  tab = open_page(screen: phone)
   tab.click("Flip fence 2")
   tab.click("Run a batch of 12")
   while counts(tab)[2] == 12 { wait(250ms) }
@@ -69,7 +60,7 @@ test "on any screen that's too narrow, running and skipping show the box, and th
   set_time_limit(300s)
   (width, height) = each((320, 568), (390, 800), (667, 375), (820, 1100))
   screen = Screen { width, height }
-  tab = open_on(screen)
+  tab = open_page(screen: screen)
   tab.click("Flip fence 2")
 
   // The second batch starts from a full box, when the card above the belt is taller.
@@ -92,7 +83,7 @@ test "on any screen that's too narrow, a repeat shows the box, which stays in vi
   set_time_limit(300s)
   (width, height) = each((390, 800), (320, 568), (667, 375), (820, 1100))
   screen = Screen { width, height }
-  tab = open_on(screen)
+  tab = open_page(screen: screen)
   run_whole_batch(tab)
   for expected in [[0, 12, 0], [12, 0, 0]] {
     scroll_back(tab)
@@ -109,7 +100,7 @@ test "on any screen that's too narrow, a repeat shows the box, which stays in vi
 test "on any screen that's too narrow, the instruction can be read however the belt is scrolled" {
   set_time_limit(120s)
   screen = Screen { width: each(320, 390, 667, 820), height: 1100 }
-  tab = open_on(screen)
+  tab = open_page(screen: screen)
   for _ in 0..3 {
     expect can_read_the_instruction(tab, screen)
     tab.scroll_by(css(".bench"), 300.0, 0.0)
@@ -120,7 +111,7 @@ test "on any screen that's too narrow, the instruction can be read however the b
 test "a screen that fits the whole belt isn't scrolled, and has its instruction on the belt alone" {
   set_time_limit(120s)
   screen = Screen { width: each(900, 1100), height: 420 }
-  tab = open_on(screen)
+  tab = open_page(screen: screen)
   expect not tab.overflows_horizontally(css(".bench")) and not tab.is_visible(instruction)
   expect has_painted_words(tab)
   tab.focus("Run a batch of 12")
@@ -147,7 +138,7 @@ fn sees_the_hopper(tab: BrowserTab, screen: Screen) -> Bool {
 
 test "on a phone, a newcomer fills the box from the chart, and Next shows the hopper" {
   set_time_limit(120s)
-  tab = open_on(phone)
+  tab = open_page(screen: phone)
   toggle_chart(tab, 2)
   expect not is_in_view(tab, phone, tab.bounding_box("80° up"))
   tab.scroll_by(css(".chart .grid"), -2000.0, 0.0)
@@ -165,7 +156,7 @@ test "on any screen that's too narrow, another chocolate brings back the hopper,
   set_time_limit(300s)
   (width, height) = each((320, 568), (667, 375), (820, 1100))
   screen = Screen { width, height }
-  tab = open_on(screen)
+  tab = open_page(screen: screen)
   tab.click("Flip fence 2")
   run_whole_batch(tab)
   tab.click("Next: Drop")

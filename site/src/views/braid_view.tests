@@ -1,5 +1,5 @@
 import test_tabs { css, wait }
-import ../helpers { add_fence, color, open_game, set_mold }
+import ../helpers { add_fence, color, open_bare_belt, set_mold }
 import ../rules/samples { crowded_mold }
 
 with test_tabs
@@ -10,7 +10,7 @@ const bare = "#000000"
 // From the wedge's balance point, its corners lie at 15.8, 144.5 and 241.7 degrees. So its base (A)
 // catches 129 angles, its back (B) 97 and its slope (C) 134.
 test "the thinnest rejected strand is named, and is the only red one" {
-  tab = open_game(title: "Wedge")
+  tab = open_bare_belt("Wedge")
   add_fence(tab, 2, -45)
   expect tab.texts(css(".exception")) == [
     "The stubborn exception: 97 starting angles around −148° will settle on side B, and arrive 90° off.",
@@ -28,7 +28,7 @@ test "the thinnest rejected strand is named, and is the only red one" {
 }
 
 test "strands merge fence by fence, until there's no exception" {
-  tab = open_game(title: "Wedge")
+  tab = open_bare_belt("Wedge")
   expect tab.name_of(css("#braid")) == "The braid: 360 starting angles. 1 of 360 packed."
   for number, slant in [-20, -65, -40] { add_fence(tab, number + 1, slant) }
   expect tab.name_of(css("#braid"))
@@ -38,7 +38,7 @@ test "strands merge fence by fence, until there's no exception" {
 }
 
 test "the trial piece follows the exception, unless it's given an angle of its own" {
-  tab = open_game(title: "Wedge")
+  tab = open_bare_belt("Wedge")
   add_fence(tab, 1, -45)
   expect tab.is_visible("Trial piece at −148°")
   tab.type("Trial piece's angle", "50")
@@ -48,7 +48,7 @@ test "the trial piece follows the exception, unless it's given an angle of its o
 }
 
 test "one rope that faces the wrong way isn't called an exception" {
-  tab = open_game(title: "Heart")
+  tab = open_bare_belt("Heart")
   for number, slant in [20, 45, 60] { add_fence(tab, number + 1, slant) }
   expect tab.texts(css(".exception"))
     == ["All alike, but not facing forward. Every piece arrives 136° off."]
@@ -56,7 +56,7 @@ test "one rope that faces the wrong way isn't called an exception" {
 
 test "a rope that misses the box's heading ends clear of the green, and one that's packed ends on it" {
   set_time_limit(120s)
-  tab = open_game(title: "Shell")
+  tab = open_bare_belt("Shell")
   for number, slant in [20, 75, 30, 25] { add_fence(tab, number + 1, slant) }
   expect tab.name_of(css("#braid")).ends_with("then 1. 0 of 360 packed.")
   expect color(tab, "#braid", 1000.0, 150.0) == green
@@ -69,7 +69,7 @@ test "a rope that misses the box's heading ends clear of the green, and one that
 // The Cordial's one rope runs along the top, at 180 degrees off, and has the longest label of any.
 test "only the box's own heading is marked, and nothing runs off the braid's right edge" {
   set_time_limit(120s)
-  tab = open_game()
+  tab = open_bare_belt("Cordial")
   add_fence(tab, 1, 45)
   for degrees in -40..=40 {
     // A line as thin as can be seen still brushes the next degree or two.
@@ -83,7 +83,7 @@ test "only the box's own heading is marked, and nothing runs off the braid's rig
 
 test "the belt shows the trial piece at its angle, and holds it still for reduced motion" {
   set_time_limit(120s)
-  tab = open_game(title: "Wedge")
+  tab = open_bare_belt("Wedge")
   tab.set_reduced_motion(true)
   tab.reload()
   tab.set_frame_rate(4)
@@ -100,7 +100,7 @@ test "the belt shows the trial piece at its angle, and holds it still for reduce
 // After 20° down, B's knot is at 249, 73 and A's is only 3 below it.
 test "all six letters of a crowded mold are painted after the first fence" {
   set_time_limit(120s)
-  tab = open_game(title: "Your own")
+  tab = open_bare_belt("Your own")
   add_fence(tab, 1, 20)
   tab.click("Reshape it")
   set_mold(tab, crowded_mold)

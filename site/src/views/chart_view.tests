@@ -1,8 +1,9 @@
 import test_tabs { BrowserTab, css, role, wait }
-import ../chart_helpers {
-  cell_under, headings, is_open, marked, open_as_newcomer, open_chart, rows,
+import ../chart_helpers { cell_under, headings, is_open, marked, open_chart, rows }
+import ../helpers {
+  Screen, add_fence, add_fences, choose, fences, open_bare_belt, open_page, point, run_whole_batch,
+  set_mold, toggle_chart,
 }
-import ../helpers { choose, fences, open_game, point, set_mold, toggle_chart }
 import ../rules/mold { Mold }
 import ../rules/samples { crowded_mold }
 
@@ -22,7 +23,7 @@ fn times(count: Size, text: Str) -> List<Text> { List.filled_by(count, _ => "{te
 
 test "a newcomer's chart marks the fence that's there, and ticks the settings that steer up" {
   set_time_limit(120s)
-  tab = open_as_newcomer()
+  tab = open_page()
   toggle_chart(tab, 2)
   expect tab.name_of(role(:table)) == "What each slant would do at station 2"
   expect headings(tab)
@@ -64,7 +65,7 @@ test "rows that no piece leaves on are dimmed, and still filled in" {
 
 test "its button, Escape or a reload closes the chart, and the focus goes back to the button" {
   set_time_limit(120s)
-  tab = open_as_newcomer()
+  tab = open_page()
   toggle_chart(tab, 3)
   expect is_open(tab) and tab.attribute("Chart for station 3", "aria-expanded") == "true"
   toggle_chart(tab, 3)
@@ -127,7 +128,7 @@ test "the chart follows a reshaping, in another tab or this one, and needs no pa
   set_time_limit(120s)
   tab = open_chart("Your own", [20, 55, 45, -20], 2)
   expect rows(tab) == ["A 97", "B 121", "C 142"]
-  other = open_as_newcomer()
+  other = open_page()
   expect not is_open(other)
   other.click("Reshape it")
   other.type("Balance across", "-8")
@@ -142,8 +143,8 @@ test "the chart follows a reshaping, in another tab or this one, and needs no pa
 
 test "the keyboard fills the gap in the Heart's line, and a batch then earns gold" {
   set_time_limit(120s)
-  tab = open_game(title: "Heart")
-  for (number, slant) in [(1, 20), (3, 60), (4, 80)] { helpers.add_fence(tab, number, slant) }
+  tab = open_bare_belt("Heart")
+  for (number, slant) in [(1, 20), (3, 60), (4, 80)] { add_fence(tab, number, slant) }
   tab.press_in("Chart for station 2", "enter")
   expect rows(tab) == ["A 132", "B 123", "C 105"]
   expect under(tab, "40° down") == "A packed, B packed, C, 3, 255"
@@ -157,13 +158,13 @@ test "the keyboard fills the gap in the Heart's line, and a batch then earns gol
   tab.press("enter")
   expect fences(tab) == ["20° down", "45° down", "60° down", "80° down"]
   expect marked(tab) == ["45° down"] and tab.is_focused("45° down")
-  helpers.run_whole_batch(tab)
+  run_whole_batch(tab)
   expect tab.name_of(css(".medal")) == "Gold star" and is_open(tab)
 }
 
 test "the arrow keys start from the present setting, and Tab stops at just one column" {
   set_time_limit(120s)
-  tab = open_as_newcomer()
+  tab = open_page()
   toggle_chart(tab, 2)
   tab.press("right")
   expect tab.is_focused("50° down")
@@ -192,7 +193,7 @@ test "pressing any part of a column builds that fence, which calls off a batch a
 
 test "choosing the present setting changes nothing, so a batch rides on" {
   set_time_limit(120s)
-  tab = open_as_newcomer()
+  tab = open_page()
   toggle_chart(tab, 2)
   tab.click("Run a batch of 12")
   tab.click("45° down")
@@ -227,9 +228,9 @@ test "at 1280 by 800 the chart, the braid and the card's letters are in view, wi
 
 test "a preview's longer sentence doesn't move the chart under the pointer" {
   set_time_limit(300s)
-  tab = open_game(title: "Shell")
+  tab = open_bare_belt("Shell")
   tab.resize(each(320, 390, 930), 800)
-  helpers.add_fences(tab, [20, 75, 30, 25, -20])
+  add_fences(tab, [20, 75, 30, 25, -20])
   toggle_chart(tab, 2)
   before = tab.bounding_box(css(".chart"))
   expect tab.has_text(css(".exception"), "No exceptions.")
@@ -240,8 +241,7 @@ test "a preview's longer sentence doesn't move the chart under the pointer" {
 
 test "on a phone the chart scrolls by itself, and neither its letters nor the focus are lost" {
   set_time_limit(120s)
-  tab = open_as_newcomer()
-  tab.resize(390, 800)
+  tab = open_page(screen: Screen { width: 390, height: 800 })
   toggle_chart(tab, 2)
   expect is_in_window(tab, ".chart, .stub, .present", 390.0, 800.0)
   expect not tab.overflows_horizontally(css("html"))
@@ -256,8 +256,7 @@ test "on a phone the chart scrolls by itself, and neither its letters nor the fo
 // The button is at the foot of the screen, which is where the chart then scrolls to.
 test "a double click on a chart's button builds nothing" {
   set_time_limit(120s)
-  tab = open_as_newcomer()
-  tab.resize(1280, 560)
+  tab = open_page(screen: Screen { width: 1280, height: 560 })
   tab.double_click("Chart for station 3")
   wait(1s)
   expect fences(tab) == ["45° down"]

@@ -1,10 +1,10 @@
 import test_tabs { css }
-import ../helpers { add_fence, fences, open_game, point, scale }
+import ../helpers { add_fence, fences, open_bare_belt, point, scale }
 
 with test_tabs
 
 test "pressing an empty pivot adds a fence, which turns with the pointer until it's let go" {
-  tab = open_game()
+  tab = open_bare_belt("Cordial")
   point(tab, ".belt", 405.0, 224.0)
   tab.pointer_down()
   point(tab, ".belt", 402.0, 228.0)
@@ -20,7 +20,7 @@ test "pressing an empty pivot adds a fence, which turns with the pointer until i
 }
 
 test "dragging over the bare belt does nothing" {
-  tab = open_game()
+  tab = open_bare_belt("Cordial")
   point(tab, ".belt", 300.0, 60.0)
   tab.pointer_down()
   point(tab, ".belt", 405.0, 224.0)
@@ -29,7 +29,7 @@ test "dragging over the bare belt does nothing" {
 }
 
 test "Escape takes back a drag" {
-  tab = open_game()
+  tab = open_bare_belt("Cordial")
   add_fence(tab, 1, 45)
   point(tab, ".belt", 155.0, 164.0)
   tab.pointer_down()
@@ -42,7 +42,7 @@ test "Escape takes back a drag" {
 }
 
 test "a second finger is ignored, and an interrupted touch changes nothing" {
-  tab = open_game()
+  tab = open_bare_belt("Cordial")
   add_fence(tab, 1, 30)
   unit = scale(tab, ".belt")
   tab.finger_down(css(".belt"), 215.0 * unit, 224.0 * unit)
@@ -56,7 +56,7 @@ test "a second finger is ignored, and an interrupted touch changes nothing" {
 
 test "a finger on a + adds a fence as it lifts, unless it has strayed or been interrupted" {
   set_time_limit(120s)
-  tab = open_game()
+  tab = open_bare_belt("Cordial")
   plus = at(215.0, 224.0) * scale(tab, ".belt")
   for (wander, is_interrupted, expected) in [(40.0, false, 0), (0.0, true, 0), (5.0, false, 1)] {
     tab.finger_down(css(".belt"), plus.x, plus.y)

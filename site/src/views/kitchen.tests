@@ -1,6 +1,8 @@
 import json
-import test_tabs { BrowserTab, css, open_tab, wait }
-import ../helpers { add_fence, color, counts, fences, open_game, run_whole_batch, set_mold }
+import test_tabs { BrowserTab, css, wait }
+import ../helpers {
+  add_fence, color, counts, fences, open_bare_belt, open_page, run_whole_batch, set_mold,
+}
 import ../rules/samples { random_mold }
 
 with test_tabs
@@ -8,14 +10,14 @@ with test_tabs
 const back = "Back to my starred shape"
 
 fn open_kitchen() -> BrowserTab {
-  tab = open_game(title: "Your own")
+  tab = open_bare_belt("Your own")
   tab.click("Reshape it")
   tab
 }
 
 // The first mold, once it has earned a star.
 fn open_starred_kitchen() -> BrowserTab {
-  tab = open_game(title: "Your own")
+  tab = open_bare_belt("Your own")
   while not tab.is_disabled("Hint") {
     tab.click("Hint")
     tab.click("Do it")
@@ -29,7 +31,7 @@ fn open_starred_kitchen() -> BrowserTab {
 
 // The first mold, with gold from a line that also packs it with Corner 1 at 61.
 fn open_golden_kitchen() -> BrowserTab {
-  tab = open_game(title: "Your own")
+  tab = open_bare_belt("Your own")
   for number, slant in [20, 55, 45, -20] { add_fence(tab, number + 1, slant) }
   run_whole_batch(tab)
   tab.click("Reshape it")
@@ -198,7 +200,7 @@ const earlier_save = `{"last_kind":"homemade","lines":{"cordial":{"stations":[nu
 
 test "a star that an earlier page saved makes its mold the starred shape" {
   set_time_limit(120s)
-  tab = open_game()
+  tab = open_bare_belt("Cordial")
   tab.store(:local, "every-chocolate", earlier_save)
   tab.reload()
   expect star(tab) == "Gold star" and fences(tab) == ["20° down", "55° down", "45° down", "20° up"]
@@ -212,8 +214,7 @@ test "a star that an earlier page saved makes its mold the starred shape" {
 
 test "two tabs show the same star, and either can go back to it" {
   set_time_limit(120s)
-  tabs = [open_golden_kitchen(), open_tab("/")]
-  tabs[1].set_frame_rate(4)
+  tabs = [open_golden_kitchen(), open_page()]
   tabs[1].click("Reshape it")
   tabs[0].type("Corner 1", "61")
   expect tabs.all(tab => star(tab) is none)

@@ -1,7 +1,7 @@
 import random
 import test_tabs { BrowserTab, css, wait }
-import ../chart_helpers { cell_under, headings, is_open, marked, open_as_newcomer, open_chart }
-import ../helpers { color, counts, fences, toggle_chart }
+import ../chart_helpers { cell_under, headings, is_open, marked, open_chart }
+import ../helpers { add_fence, color, counts, fences, open_page, run_whole_batch, toggle_chart }
 
 with test_tabs
 
@@ -29,7 +29,7 @@ test "pointing at a column shows the braid that building it would, until the poi
   foretold = braid_of(tab)
   tab.hover(css(".chart tbody tr:first-child th"))
   expect previews(tab) == [] and braid_of(tab) == before
-  helpers.add_fence(tab, 2, -45)
+  add_fence(tab, 2, -45)
   expect previews(tab) == [] and braid_of(tab) == foretold and foretold[2..] != before[2..]
 }
 
@@ -56,9 +56,9 @@ test "a batch rides on through a preview, and goes by the fences that are built"
 
 test "opening, previewing and closing save nothing, and leave a full box as it is" {
   set_time_limit(120s)
-  tab = open_as_newcomer()
+  tab = open_page()
   tab.click("Flip fence 2")
-  helpers.run_whole_batch(tab)
+  run_whole_batch(tab)
   saved = tab.stored(:local, "every-chocolate")
   for number in 1..=5 {
     toggle_chart(tab, number)
@@ -73,7 +73,7 @@ test "opening, previewing and closing save nothing, and leave a full box as it i
 
 test "the keys preview until the focus leaves the columns, or the chart closes" {
   set_time_limit(120s)
-  tab = open_as_newcomer()
+  tab = open_page()
   tab.press_in("Chart for station 2", "enter")
   expect previews(tab) == []
   tab.press("home")
@@ -92,7 +92,7 @@ test "the keys preview until the focus leaves the columns, or the chart closes" 
 
 test "the pointer and the keys take turns, and a click or a tap leaves no preview behind" {
   set_time_limit(120s)
-  tab = open_as_newcomer()
+  tab = open_page()
   toggle_chart(tab, 2)
   tab.click("30° up")
   tab.hover(css(".exception"))
@@ -110,7 +110,7 @@ test "the pointer and the keys take turns, and a click or a tap leaves no previe
 
 test "closing the chart under the pointer ends the preview" {
   set_time_limit(120s)
-  tab = open_as_newcomer()
+  tab = open_page()
   toggle_chart(tab, 2)
   tab.hover("30° up")
   tab.press("escape")
@@ -119,7 +119,7 @@ test "closing the chart under the pointer ends the preview" {
 
 test "a preview keeps up with another tab, and a choice keeps that tab's fences" {
   set_time_limit(120s)
-  (tab, other) = (open_chart("Drop", [20], 2), open_as_newcomer())
+  (tab, other) = (open_chart("Drop", [20], 2), open_page())
   tab.hover("70° up")
   other.click("Flip fence 1")
   expect previews(tab) == ["Preview: 70° up at station 2"]
@@ -132,7 +132,7 @@ test "a preview keeps up with another tab, and a choice keeps that tab's fences"
 test "Enter or Space builds the column that's previewed, by the pointer or by the keys" {
   set_time_limit(120s)
   (key, is_pointer_last) = (each("enter", "space"), each(true, false))
-  tab = open_as_newcomer()
+  tab = open_page()
   toggle_chart(tab, 2)
   if not is_pointer_last { tab.hover("45° up") }
   tab.press("right")
@@ -183,7 +183,7 @@ test "however the pointer and the keys have taken turns, a key builds what's pre
 
 test "with the focus elsewhere, or held down since the chart opened, a key builds no preview" {
   set_time_limit(120s)
-  tab = open_as_newcomer()
+  tab = open_page()
   tab.focus("Chart for station 3")
   tab.key_down("enter")
   tab.hover("30° up")

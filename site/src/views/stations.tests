@@ -1,10 +1,10 @@
 import test_tabs { wait }
-import ../helpers { add_fence, choose, color, fences, open_game }
+import ../helpers { add_fence, choose, color, fences, open_bare_belt }
 
 with test_tabs
 
 test "a fence is added, slanted, flipped and removed, and the belt shows it" {
-  tab = open_game()
+  tab = open_bare_belt("Cordial")
   brass = "#e0a93b"
   add_fence(tab, 2, 30)
   wait(1s)
@@ -22,7 +22,7 @@ test "a fence is added, slanted, flipped and removed, and the belt shows it" {
 }
 
 test "each chocolate keeps its own fences" {
-  tab = open_game()
+  tab = open_bare_belt("Cordial")
   add_fence(tab, 1, -60)
   choose(tab, "Fish")
   expect fences(tab) == []

@@ -1,5 +1,5 @@
 import test_tabs { BrowserTab, css, wait }
-import ../helpers { add_fence, choose, color, counts, open_game, run_whole_batch }
+import ../helpers { add_fence, choose, color, counts, open_bare_belt, run_whole_batch }
 
 with test_tabs
 
@@ -15,7 +15,7 @@ fn filled_pockets(tab: BrowserTab) -> Int {
 
 test "the counts add up all through a batch, and the box holds those that were packed" {
   set_time_limit(120s)
-  tab = open_game(title: "Cat")
+  tab = open_bare_belt("Cat")
   add_fence(tab, 1, 45)
   tab.click("Run a batch of 12")
   wait(1s)
@@ -32,7 +32,7 @@ test "the counts add up all through a batch, and the box holds those that were p
 }
 
 test "pieces that are all alike but upside down are rejected, and flipping the fence packs them" {
-  tab = open_game()
+  tab = open_bare_belt("Cordial")
   add_fence(tab, 1, 45)
   run_whole_batch(tab)
   expect counts(tab) == [0, 12, 0] and not tab.is_visible("A perfect box!")
@@ -51,7 +51,7 @@ test "pieces that are all alike but upside down are rejected, and flipping the f
 
 test "changing a fence or the chocolate calls off a batch" {
   set_time_limit(120s)
-  tab = open_game()
+  tab = open_bare_belt("Cordial")
   add_fence(tab, 1, -45)
   tab.click("Run a batch of 12")
   wait(5s)

@@ -1,12 +1,12 @@
 import random
-import test_tabs { BrowserTab, css, open_tab }
-import ../helpers { add_fence, choose, counts, fences, open_game, run_whole_batch }
+import test_tabs { BrowserTab, css }
+import ../helpers { add_fence, choose, counts, fences, open_bare_belt, open_page, run_whole_batch }
 
 with test_tabs
 
 test "hints lead all the way to a full box" {
   set_time_limit(120s)
-  tab = open_game(title: "Shell")
+  tab = open_bare_belt("Shell")
   for _ in 0..5 {
     tab.click("Hint")
     tab.click("Do it")
@@ -18,7 +18,7 @@ test "hints lead all the way to a full box" {
 }
 
 test "a hint goes away when the fences change" {
-  tab = open_game(title: "Drop")
+  tab = open_bare_belt("Drop")
   add_fence(tab, 1, 45)
   tab.click("Hint")
   expect tab.texts(css(".hint p")) == ["Try 70° up at the second station."]
@@ -27,7 +27,7 @@ test "a hint goes away when the fences change" {
 }
 
 test "a hint takes away a fence that spoils a good line" {
-  tab = open_game(title: "Drop")
+  tab = open_bare_belt("Drop")
   for (number, slant) in [(1, 45), (2, -70), (5, 45)] { add_fence(tab, number, slant) }
   tab.click("Hint")
   expect tab.texts(css(".hint p")) == ["Remove the fence at the fifth station."]
@@ -36,7 +36,7 @@ test "a hint takes away a fence that spoils a good line" {
 }
 
 test "clearing can be undone, even after choosing another chocolate" {
-  tab = open_game()
+  tab = open_bare_belt("Cordial")
   expect tab.is_disabled("Clear")
   add_fence(tab, 3, -35)
   tab.click("Clear")
@@ -49,7 +49,7 @@ test "clearing can be undone, even after choosing another chocolate" {
 }
 
 test "fences that were built since a Clear aren't lost to its Undo" {
-  tab = open_game()
+  tab = open_bare_belt("Cordial")
   add_fence(tab, 3, -35)
   tab.click("Clear")
   add_fence(tab, 1, 25)
@@ -71,8 +71,7 @@ fn press_newest_undo(tab: BrowserTab) {
 
 test "whatever a Clear or an Undo takes off the belt can be put back, whichever tab built it" {
   set_time_limit(300s)
-  tabs = [open_game(), open_tab("/")]
-  tabs[1].set_frame_rate(4)
+  tabs = [open_bare_belt("Cordial"), open_page()]
   var rng = random.new(each(1, 2, 3))
   for _ in 0..20 {
     tab = tabs[rng.below(2)]

@@ -1,11 +1,17 @@
-import test_tabs { css, open_tab, role, wait }
-import ./helpers { add_fence, counts, fences, open_game, run_whole_batch, stars_shown }
+// Earning stars, and what the page saves.
+import test_tabs { css, role, wait }
+import ./helpers {
+  add_fence, add_fences, choose, counts, fences, open_bare_belt, open_page, run_whole_batch,
+  stars_shown,
+}
 
 with test_tabs
 
+const storage_key = "every-chocolate"
+
 test "a full box earns silver, par earns gold, and gold is never taken away" {
   set_time_limit(120s)
-  tab = open_game()
+  tab = open_bare_belt("Cordial")
   add_fence(tab, 1, 45)
   run_whole_batch(tab)
   expect tab.count(css(".medal")) == 0
@@ -26,7 +32,7 @@ test "a full box earns silver, par earns gold, and gold is never taken away" {
 
 test "a batch that's watched to its end earns a star too" {
   set_time_limit(120s)
-  tab = open_game()
+  tab = open_bare_belt("Cordial")
   add_fence(tab, 1, -20)
   tab.click("Run a batch of 12")
   wait(7s)
@@ -36,10 +42,10 @@ test "a batch that's watched to its end earns a star too" {
 }
 
 test "the chocolate, its fences and the stars outlast a reload" {
-  tab = open_game()
+  tab = open_bare_belt("Cordial")
   add_fence(tab, 1, -45)
   run_whole_batch(tab)
-  helpers.choose(tab, "Cat")
+  choose(tab, "Cat")
   add_fence(tab, 4, 70)
   tab.reload()
   expect tab.texts(css(".order h2")) == ["Cat"] and tab.value("Slant of fence 4") == "70"
@@ -48,7 +54,7 @@ test "the chocolate, its fences and the stars outlast a reload" {
 
 test "if a saved fence is impossible, the game starts afresh, and stars can be earned again" {
   set_time_limit(120s)
-  tab = open_game()
+  tab = open_bare_belt("Cordial")
   add_fence(tab, 1, -45)
   run_whole_batch(tab)
   expect tab.count(css(".medal")) == 1
@@ -66,7 +72,7 @@ test "if a saved fence is impossible, the game starts afresh, and stars can be e
 }
 
 test "the game can be played when nothing can be saved" {
-  tab = open_game()
+  tab = open_bare_belt("Cordial")
   tab.set_storage_full(true)
   add_fence(tab, 1, -45)
   run_whole_batch(tab)
@@ -75,22 +81,22 @@ test "the game can be played when nothing can be saved" {
 
 test "a star that can't be saved gets a notice, and is saved with the next change" {
   set_time_limit(120s)
-  tab = open_game()
+  tab = open_bare_belt("Cordial")
   add_fence(tab, 1, -45)
   tab.set_storage_full(true)
   expect tab.count(role(:alert)) == 0
   run_whole_batch(tab)
   expect tab.has_text(role(:alert), "save")
   tab.set_storage_full(false)
-  helpers.choose(tab, "Cat")
+  choose(tab, "Cat")
   tab.reload()
   expect tab.name_of(css(".medal")) == "Gold star"
 }
 
 test "the last mold to fill the box is still the starred one after a reload" {
   set_time_limit(120s)
-  tab = open_game(title: "Your own")
-  helpers.add_fences(tab, [20, 55, 45, -20])
+  tab = open_bare_belt("Your own")
+  add_fences(tab, [20, 55, 45, -20])
   for length in ["60", "61", "60"] {
     tab.click("Reshape it")
     tab.type("Corner 1", length)
@@ -107,23 +113,22 @@ test "the last mold to fill the box is still the starred one after a reload" {
 
 test "another tab calls off a batch only by changing its fences" {
   set_time_limit(120s)
-  (first, second) = (open_game(), open_tab("/"))
-  second.set_frame_rate(4)
-  helpers.choose(second, "Fish")
+  (first, second) = (open_bare_belt("Cordial"), open_page())
+  choose(second, "Fish")
   add_fence(first, 1, -45)
   first.click("Run a batch of 12")
   add_fence(second, 2, 30)
   expect first.is_visible("Skip to the end")
-  helpers.choose(second, "Cordial")
+  choose(second, "Cordial")
   second.click("Flip fence 1")
   expect fences(first) == ["45° down"] and not first.is_visible("Skip to the end")
-  helpers.choose(first, "Fish")
+  choose(first, "Fish")
   expect fences(first) == ["30° down"]
 }
 
 test "a full box gives no star to a shape that another tab has just molded" {
   set_time_limit(120s)
-  tab = open_game(title: "Your own")
+  tab = open_bare_belt("Your own")
   while not tab.is_disabled("Hint") {
     tab.click("Hint")
     tab.click("Do it")
@@ -144,7 +149,7 @@ const one_key_save = `{"last_kind":"homemade","lines":{"cordial":{"stations":[nu
 
 test "an earlier page's fences and stars open, and a new star can only better them" {
   set_time_limit(120s)
-  tab = open_game()
+  tab = open_bare_belt("Cordial")
   tab.store(:local, storage_key, one_key_save)
   tab.reload()
   expect fences(tab) == ["20° down", "55° down", "45° down", "20° up"]
@@ -155,7 +160,7 @@ test "an earlier page's fences and stars open, and a new star can only better th
   add_fence(tab, 5, -20)
   run_whole_batch(tab)
   expect tab.has_text(css(".verdict"), "It can be done with 4 fences.")
-  helpers.choose(tab, "Cordial")
+  choose(tab, "Cordial")
   expect fences(tab) == ["45° down", "45° up"]
   tab.click("Remove fence 2")
   run_whole_batch(tab)
