@@ -102,8 +102,21 @@ pub fn plus(tab: BrowserTab, number: Int, second: Fence) -> Vector {
   floor.pivot(Line {}.with_fence(1, second), number - 1) * scale(tab, ".belt")
 }
 
-// Each star in the row of chocolates, as in "Cordial gold". The gold ones come first.
+// Each star in the row of chocolates, as in "Cordial gold". The gold ones come first. A star has to
+// look as a screen reader names it.
 pub fn stars_shown(tab: BrowserTab) -> List<Text> {
-  tab.texts(css("[role=tab]:has(.gold)")).map(title => "{title} gold")
-    + tab.texts(css("[role=tab]:has(.medal:not(.gold))")).map(title => "{title} silver")
+  gold = tab.texts(css("[role=tab]:has(.medal.gold[role=img][aria-label='Gold star'])"))
+  silver = tab.texts(css("[role=tab]:has(.medal:not(.gold)[role=img][aria-label='Silver star'])"))
+  expect gold.size + silver.size == tab.count(css(".medal"))
+  gold.map(title => "{title} gold") + silver.map(title => "{title} silver")
+}
+
+// This line makes par for the first mold, and also packs it with Corner 1 at 61.
+pub const first_mold_slants: List<Int> = [20, 55, 45, -20]
+
+pub fn win_first_mold(tab: BrowserTab) {
+  choose(tab, "Your own")
+  add_fences(tab, first_mold_slants)
+  run_whole_batch(tab)
+  expect stars_shown(tab).has("Your own gold")
 }

@@ -4,7 +4,8 @@
 // windows has a storage of its own, and the test carries the saves between them.
 import test_tabs { BrowserTab }
 import ./helpers {
-  add_fence, add_fences, choose, fences, open_page, run_whole_batch, saves, stars_shown,
+  add_fence, add_fences, choose, fences, first_mold_slants, open_page, run_whole_batch, saves,
+  stars_shown,
 }
 
 with test_tabs
@@ -52,7 +53,7 @@ type Deed = turn_a_fence | choose_another | clear | reshape | win_another | win_
 test "whatever another window saves as a star is earned, and in either order, both are kept" {
   set_time_limit(600s)
   title = each("Drop", "Your own")
-  slants: List<Int> = if title == "Drop" { [20, -70] } else { [20, 55, 45, -20] }
+  slants: List<Int> = if title == "Drop" { [20, -70] } else { first_mold_slants }
   deed = Deed.all[each(0..Deed.all.size)]
   (winner, other) = (open_page(browser: "winner"), open_page(browser: "other"))
   overlap(winner, other, () => {

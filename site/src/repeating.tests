@@ -2,7 +2,7 @@
 import test_tabs { BrowserTab, css, wait }
 import ./helpers {
   add_fence, add_fences, choose, counts, fences, open_bare_belt, open_page, repeat_whole_batch,
-  run_whole_batch, toggle_chart,
+  run_whole_batch, stars_shown, toggle_chart,
 }
 
 with test_tabs
@@ -40,7 +40,7 @@ test "a newcomer repeats a rejected dozen past a flipped fence, and earns gold" 
   expect verdict(tab) == "12 of 12 didn't fit. Follow the red strand to see why."
   tab.click("Flip fence 2")
   _ = watch(tab, again)
-  expect counts(tab) == [12, 0, 0] and tab.name_of(css(".medal")) == "Gold star"
+  expect counts(tab) == [12, 0, 0] and stars_shown(tab) == ["Cordial gold"]
   expect verdict(tab)
     == "A perfect box! No line could do it with fewer fences. Last time: 0 packed."
   repeat_whole_batch(tab)
@@ -115,7 +115,7 @@ test "a lucky dozen earns no star when it's repeated, and the verdict says why" 
     packed = counts(tab)[0]
     tab.click("Flip fence 2")
     repeat_whole_batch(tab)
-    expect counts(tab)[1] > 0 and tab.count(css(".medal")) == 0
+    expect counts(tab)[1] > 0 and stars_shown(tab) == []
     if verdict(tab).contains("luck") { break }
     tab.click("Flip fence 2")
   }

@@ -1,8 +1,8 @@
 // Earning stars, and what the page saves.
 import test_tabs { css, role, wait }
 import ./helpers {
-  add_fence, add_fences, choose, counts, fences, open_bare_belt, open_page, run_whole_batch,
-  stars_shown,
+  add_fence, add_fences, choose, counts, fences, first_mold_slants, open_bare_belt, open_page,
+  run_whole_batch, stars_shown,
 }
 
 with test_tabs
@@ -14,18 +14,18 @@ test "a full box earns silver, par earns gold, and gold is never taken away" {
   tab = open_bare_belt("Cordial")
   add_fence(tab, 1, 45)
   run_whole_batch(tab)
-  expect tab.count(css(".medal")) == 0
+  expect stars_shown(tab) == []
   add_fence(tab, 3, -45)
   run_whole_batch(tab)
-  expect tab.name_of(css(".medal")) == "Silver star"
+  expect stars_shown(tab) == ["Cordial silver"]
   expect tab.has_text(css(".verdict"), "It can be done with 1 fence.")
   tab.click("Remove fence 1")
   run_whole_batch(tab)
-  expect tab.name_of(css(".medal")) == "Gold star"
+  expect stars_shown(tab) == ["Cordial gold"]
   expect tab.has_text(css(".verdict"), "No line could do it with fewer fences.")
   add_fence(tab, 1, 45)
   run_whole_batch(tab)
-  expect tab.name_of(css(".medal")) == "Gold star"
+  expect stars_shown(tab) == ["Cordial gold"]
   tab.click("Next: Drop")
   expect tab.texts(css(".order h2")) == ["Drop"] and tab.is_visible("Par: 2 fences")
 }
@@ -36,9 +36,9 @@ test "a batch that's watched to its end earns a star too" {
   add_fence(tab, 1, -20)
   tab.click("Run a batch of 12")
   wait(7s)
-  expect tab.count(css(".medal")) == 0
+  expect stars_shown(tab) == []
   wait(3s)
-  expect tab.count(css(".medal")) == 1
+  expect stars_shown(tab) == ["Cordial gold"]
 }
 
 test "the chocolate, its fences and the stars outlast a reload" {
@@ -49,7 +49,7 @@ test "the chocolate, its fences and the stars outlast a reload" {
   add_fence(tab, 4, 70)
   tab.reload()
   expect tab.texts(css(".order h2")) == ["Cat"] and tab.value("Slant of fence 4") == "70"
-  expect tab.is_visible(role(:img, "Gold star"))
+  expect stars_shown(tab) == ["Cordial gold"]
 }
 
 test "if a saved fence is impossible, the game starts afresh, and stars can be earned again" {
@@ -57,18 +57,18 @@ test "if a saved fence is impossible, the game starts afresh, and stars can be e
   tab = open_bare_belt("Cordial")
   add_fence(tab, 1, -45)
   run_whole_batch(tab)
-  expect tab.count(css(".medal")) == 1
+  expect stars_shown(tab) == ["Cordial gold"]
   text = tab.stored(:local, storage_key) else panic("the fence should be saved")
   tab.store(:local, storage_key, text.replace("45", "0"))
   tab.reload()
   expect fences(tab) == ["45° down"] and tab.is_visible("Add fence 1")
-  expect tab.count(css(".medal")) == 0
+  expect stars_shown(tab) == []
   tab.click("Flip fence 2")
   tab.reload()
-  expect tab.count(css(".medal")) == 0
+  expect stars_shown(tab) == []
   run_whole_batch(tab)
   tab.reload()
-  expect tab.count(css(".medal")) == 1
+  expect stars_shown(tab) == ["Cordial gold"]
 }
 
 test "the game can be played when nothing can be saved" {
@@ -76,7 +76,7 @@ test "the game can be played when nothing can be saved" {
   tab.set_storage_full(true)
   add_fence(tab, 1, -45)
   run_whole_batch(tab)
-  expect counts(tab) == [12, 0, 0] and tab.name_of(css(".medal")) == "Gold star"
+  expect counts(tab) == [12, 0, 0] and stars_shown(tab) == ["Cordial gold"]
 }
 
 test "a star that can't be saved gets a notice, and is saved with the next change" {
@@ -90,13 +90,13 @@ test "a star that can't be saved gets a notice, and is saved with the next chang
   tab.set_storage_full(false)
   choose(tab, "Cat")
   tab.reload()
-  expect tab.name_of(css(".medal")) == "Gold star"
+  expect stars_shown(tab) == ["Cordial gold"]
 }
 
 test "the last mold to fill the box is still the starred one after a reload" {
   set_time_limit(120s)
   tab = open_bare_belt("Your own")
-  add_fences(tab, [20, 55, 45, -20])
+  add_fences(tab, first_mold_slants)
   for length in ["60", "61", "60"] {
     tab.click("Reshape it")
     tab.type("Corner 1", length)
@@ -129,17 +129,13 @@ test "another tab calls off a batch only by changing its fences" {
 test "a full box gives no star to a shape that another tab has just molded" {
   set_time_limit(120s)
   tab = open_bare_belt("Your own")
-  while not tab.is_disabled("Hint") {
-    tab.click("Hint")
-    tab.click("Do it")
-  }
-
+  add_fences(tab, first_mold_slants)
   tab.click("Run a batch of 12")
   text = tab.stored(:local, storage_key) else panic("the fences should be saved")
   tab.store(:local, storage_key, text.replace(`"across":8`, `"across":-8`), is_heard: false)
   tab.click("Skip to the end")
   tab.reload()
-  expect tab.count(css(".medal")) == 0
+  expect stars_shown(tab) == []
   tab.click("Reshape it")
   expect tab.value("Balance across") == "-8"
 }

@@ -2,7 +2,8 @@
 import random
 import test_tabs { BrowserTab, css, role, wait }
 import ./helpers {
-  add_fences, choose, counts, fences, open_page, plus, run_whole_batch, saves, swipe, touch_screen,
+  choose, counts, fences, open_page, plus, run_whole_batch, saves, stars_shown, swipe, touch_screen,
+  win_first_mold,
 }
 import ./rules/samples { down, up }
 import ./scene/vector { Vector, at, toward }
@@ -25,23 +26,16 @@ fn scroll_to(tab: BrowserTab, target: Str) {
   }
 }
 
-fn open_golden_phone() -> BrowserTab {
-  tab = open_page(screen: touch_screen(390, 664))
-  choose(tab, "Your own")
-  add_fences(tab, [20, 55, 45, -20])
-  run_whole_batch(tab)
-  tab
-}
-
 test "a swipe up from a corner's slider scrolls the kitchen, and keeps the mold, star and dozen" {
   set_time_limit(120s)
-  tab = open_golden_phone()
+  tab = open_page(screen: touch_screen(390, 664))
+  win_first_mold(tab)
   tab.click("Reshape it")
   before = tab.bounding_box("Corner 1")
   swipe(tab, "Corner 1", along(tab, "Corner 1", 0.93), at(0.0, -150.0))
   expect tab.bounding_box("Corner 1").y < before.y and tab.value("Corner 1") == "60"
   tab.click("Done")
-  expect tab.name_of(css(".medal")) == "Gold star" and tab.is_enabled("Same dozen again")
+  expect stars_shown(tab) == ["Your own gold"] and tab.is_enabled("Same dozen again")
   tab.reload()
   tab.click("Reshape it")
   expect tab.value("Corner 1") == "60"
@@ -68,7 +62,8 @@ fn sliders(tab: BrowserTab, within: Str) -> List<Text> {
 test "no swipe up or down from any slider changes what's shown or saved, even for a moment" {
   set_time_limit(300s)
   (within, count) = each((".bench", 5), (".kitchen", 10))
-  tab = open_golden_phone()
+  tab = open_page(screen: touch_screen(390, 664))
+  win_first_mold(tab)
   if within == ".kitchen" { tab.click("Reshape it") }
   (shown, saved) = (tab.screen(), saves(tab))
   swipes = [at(0.0, -90.0), at(0.0, 90.0), at(-50.0, -60.0), at(40.0, 40.0)]
@@ -95,7 +90,8 @@ test "a tap, a drag sideways, the mouse and the keys all set a slider, even afte
     ("Corner 4", 30, 60, 90),
   )
 
-  tab = open_golden_phone()
+  tab = open_page(screen: touch_screen(390, 664))
+  win_first_mold(tab)
   if slider == "Corner 4" { tab.click("Reshape it") }
   scroll_to(tab, slider)
   tab.tap(slider)

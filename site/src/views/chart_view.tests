@@ -2,7 +2,7 @@ import test_tabs { BrowserTab, css, role, wait }
 import ../chart_helpers { cell_under, headings, is_open, marked, open_chart, rows }
 import ../helpers {
   Screen, add_fence, add_fences, choose, fences, open_bare_belt, open_page, point, run_whole_batch,
-  set_mold, toggle_chart,
+  set_mold, stars_shown, toggle_chart,
 }
 import ../rules/mold { Mold }
 import ../rules/samples { crowded_mold }
@@ -159,7 +159,7 @@ test "the keyboard fills the gap in the Heart's line, and a batch then earns gol
   expect fences(tab) == ["20° down", "45° down", "60° down", "80° down"]
   expect marked(tab) == ["45° down"] and tab.is_focused("45° down")
   run_whole_batch(tab)
-  expect tab.name_of(css(".medal")) == "Gold star" and is_open(tab)
+  expect stars_shown(tab) == ["Heart gold"] and is_open(tab)
 }
 
 test "the arrow keys start from the present setting, and Tab stops at just one column" {

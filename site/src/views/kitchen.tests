@@ -2,6 +2,7 @@ import json
 import test_tabs { BrowserTab, css, wait }
 import ../helpers {
   add_fence, color, counts, fences, open_bare_belt, open_page, run_whole_batch, set_mold,
+  stars_shown, win_first_mold,
 }
 import ../rules/samples { random_mold }
 
@@ -15,31 +16,11 @@ fn open_kitchen() -> BrowserTab {
   tab
 }
 
-// The first mold, once it has earned a star.
 fn open_starred_kitchen() -> BrowserTab {
-  tab = open_bare_belt("Your own")
-  while not tab.is_disabled("Hint") {
-    tab.click("Hint")
-    tab.click("Do it")
-  }
-
-  run_whole_batch(tab)
-  expect tab.count(css(".medal")) == 1
+  tab = open_page()
+  win_first_mold(tab)
   tab.click("Reshape it")
   tab
-}
-
-// The first mold, with gold from a line that also packs it with Corner 1 at 61.
-fn open_golden_kitchen() -> BrowserTab {
-  tab = open_bare_belt("Your own")
-  for number, slant in [20, 55, 45, -20] { add_fence(tab, number + 1, slant) }
-  run_whole_batch(tab)
-  tab.click("Reshape it")
-  tab
-}
-
-fn star(tab: BrowserTab) -> Text? {
-  if tab.count(css(".medal")) == 0 { none } else { tab.attribute(css(".medal"), "aria-label") }
 }
 
 // The worktop is 220 of the shape's units wide.
@@ -148,19 +129,19 @@ test "a star belongs to the shape that earned it" {
   tab = open_starred_kitchen()
   tab.type("Corner 1", "50")
   tab.click("Done")
-  expect tab.count(css(".medal")) == 0 and counts(tab) == [0, 0, 12]
+  expect stars_shown(tab) == [] and counts(tab) == [0, 0, 12]
 }
 
 test "a star comes back with its shape, with no batch run" {
   set_time_limit(120s)
-  tab = open_golden_kitchen()
-  expect star(tab) == "Gold star"
+  tab = open_starred_kitchen()
+  expect stars_shown(tab) == ["Your own gold"]
   tab.type("Corner 1", "61")
-  expect star(tab) is none
+  expect stars_shown(tab) == []
   tab.type("Corner 1", "60")
-  expect star(tab) == "Gold star" and counts(tab) == [0, 0, 12]
+  expect stars_shown(tab) == ["Your own gold"] and counts(tab) == [0, 0, 12]
   tab.type("Corner 4", "87")
-  expect star(tab) == "Gold star" and tab.is_disabled(back)
+  expect stars_shown(tab) == ["Your own gold"] and tab.is_disabled(back)
 }
 
 test "a newcomer has no starred shape to go back to" {
@@ -172,21 +153,23 @@ test "a newcomer has no starred shape to go back to" {
 
 test "the starred shape is the last to fill the box, and going back to it leaves the fences" {
   set_time_limit(120s)
-  tab = open_golden_kitchen()
+  tab = open_starred_kitchen()
   tab.type("Corner 1", "61")
   tab.click("Done")
   add_fence(tab, 5, -20)
   run_whole_batch(tab)
-  expect star(tab) == "Silver star"
+  expect stars_shown(tab) == ["Your own silver"]
   tab.click("Reshape it")
   tab.type("Corner 1", "60")
-  expect star(tab) == "Gold star"
+  expect stars_shown(tab) == ["Your own gold"]
   tab.reload()
   tab.click("Run a batch of 12")
   tab.click("Reshape it")
   expect tab.is_visible("Skip to the end")
   tab.click(back)
-  expect tab.value("Corner 1") == "61" and star(tab) == "Silver star" and tab.is_disabled(back)
+  expect tab.value("Corner 1") == "61"
+    and stars_shown(tab) == ["Your own silver"]
+    and tab.is_disabled(back)
   expect fences(tab) == ["20° down", "55° down", "45° down", "20° up", "20° up"]
   expect not tab.is_visible("Skip to the end")
 
@@ -203,23 +186,24 @@ test "a star that an earlier page saved makes its mold the starred shape" {
   tab = open_bare_belt("Cordial")
   tab.store(:local, "every-chocolate", earlier_save)
   tab.reload()
-  expect star(tab) == "Gold star" and fences(tab) == ["20° down", "55° down", "45° down", "20° up"]
+  expect stars_shown(tab) == ["Your own gold"]
+    and fences(tab) == ["20° down", "55° down", "45° down", "20° up"]
   tab.click("Reshape it")
   tab.type("Balance across", "-5")
-  expect star(tab) is none
+  expect stars_shown(tab) == []
   tab.click(back)
   expect ["Balance across", "Balance down"].map(name => tab.value(name)) == ["8", "8"]
-  expect star(tab) == "Gold star"
+  expect stars_shown(tab) == ["Your own gold"]
 }
 
 test "two tabs show the same star, and either can go back to it" {
   set_time_limit(120s)
-  tabs = [open_golden_kitchen(), open_page()]
+  tabs = [open_starred_kitchen(), open_page()]
   tabs[1].click("Reshape it")
   tabs[0].type("Corner 1", "61")
-  expect tabs.all(tab => star(tab) is none)
+  expect tabs.all(tab => stars_shown(tab) == [])
   tabs[1].click(back)
-  expect tabs.all(tab => star(tab) == "Gold star" and tab.value("Corner 1") == "60")
+  expect tabs.all(tab => stars_shown(tab) == ["Your own gold"] and tab.value("Corner 1") == "60")
 }
 
 // This kite's sides face 50, 122, 222 and 326 degrees, so the nearest to level is 32 degrees out.
@@ -257,7 +241,7 @@ test "Escape takes back a drag, and the star is kept" {
   tab.press("escape")
   tab.pointer_up()
   tab.reload()
-  expect tab.count(css(".medal")) == 1
+  expect stars_shown(tab) == ["Your own gold"]
   tab.click("Reshape it")
   expect tab.value("Corner 3") == "50"
 }

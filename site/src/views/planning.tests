@@ -1,7 +1,9 @@
 import random
 import test_tabs { BrowserTab, css, wait }
 import ../chart_helpers { cell_under, headings, is_open, marked, open_chart }
-import ../helpers { add_fence, color, counts, fences, open_page, run_whole_batch, toggle_chart }
+import ../helpers {
+  add_fence, color, counts, fences, open_page, run_whole_batch, stars_shown, toggle_chart,
+}
 
 with test_tabs
 
@@ -48,7 +50,7 @@ test "a batch rides on through a preview, and goes by the fences that are built"
   expect hint.size == 1 and tab.texts(css(".hint p")) == hint and tab.is_enabled("Hint")
   wait(12s)
   expect previews(tab) == ["Preview: 70° up at station 2"]
-  expect counts(tab) == [0, 12, 0] and tab.count(css(".medal")) == 0
+  expect counts(tab) == [0, 12, 0] and stars_shown(tab) == []
   expect saved is not none and tab.stored(:local, "every-chocolate") == saved
   tab.reload()
   expect fences(tab) == ["20° down"] and not is_open(tab)
@@ -67,7 +69,7 @@ test "opening, previewing and closing save nothing, and leave a full box as it i
   }
 
   tab.press("escape")
-  expect counts(tab) == [12, 0, 0] and tab.name_of(css(".medal")) == "Gold star"
+  expect counts(tab) == [12, 0, 0] and stars_shown(tab) == ["Cordial gold"]
   expect tab.stored(:local, "every-chocolate") == saved
 }
 

@@ -1,20 +1,23 @@
 import random
 import test_tabs { BrowserTab, css }
-import ../helpers { add_fence, choose, counts, fences, open_bare_belt, open_page, run_whole_batch }
+import ../helpers {
+  add_fence, choose, counts, fences, open_bare_belt, open_page, run_whole_batch, stars_shown,
+}
 
 with test_tabs
 
-test "hints lead all the way to a full box" {
+test "hints lead all the way to a full box, and a gold star" {
   set_time_limit(120s)
-  tab = open_bare_belt("Shell")
-  for _ in 0..5 {
+  (title, par) = each(("Shell", 5), ("Your own", 4))
+  tab = open_bare_belt(title)
+  for _ in 0..par {
     tab.click("Hint")
     tab.click("Do it")
   }
 
   expect tab.is_disabled("Hint")
   run_whole_batch(tab)
-  expect counts(tab) == [12, 0, 0]
+  expect counts(tab) == [12, 0, 0] and stars_shown(tab) == ["{title} gold"]
 }
 
 test "a hint goes away when the fences change" {
