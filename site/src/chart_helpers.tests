@@ -2,7 +2,7 @@
 import test_tabs { BrowserTab, css, role }
 import ./helpers { add_fences, open_bare_belt, toggle_chart }
 
-pub fn open_chart(title: Str, slants: [Int], number: Int) -> BrowserTab {
+pub fn open_chart(title: Str, slants: [Int?], number: Int) -> BrowserTab {
   tab = open_bare_belt(title)
   add_fences(tab, slants)
   toggle_chart(tab, number)

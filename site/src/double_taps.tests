@@ -1,7 +1,7 @@
 // A batch's buttons move the page, and the next tap isn't aimed at what's then under it.
 import test_tabs { BrowserTab, css, wait }
 import ./helpers {
-  add_fence, counts, fences, open_page, plus, run_whole_batch, saves, scale, swipe, toggle_chart,
+  add_fences, counts, fences, open_page, plus, run_whole_batch, saves, scale, swipe, toggle_chart,
   touch_screen,
 }
 import ./rules/samples { down, up }
@@ -154,7 +154,7 @@ test "a tap on a + doesn't also press the control that its new fence moves under
   set_time_limit(120s)
   tab = open_page(screen: touch_screen(390, 1100))
   tab.click("Remove fence 2")
-  for (number, slant) in [(1, 80), (2, 80), (3, 80), (5, -45)] { add_fence(tab, number, slant) }
+  add_fences(tab, [80, 80, 80, none, -45])
   run_whole_batch(tab)
   wait(1s)
   spot = at(780.0, 400.0) * scale(tab, ".belt")

@@ -70,9 +70,11 @@ pub fn counts(tab: BrowserTab) -> List<Int> {
   tab.texts(css(".tally dd")).map(text => text.to_int() else panic("a count is a number"))
 }
 
-// Builds a line from station 1 on.
-pub fn add_fences(tab: BrowserTab, slants: [Int]) {
-  for station, slant in slants { add_fence(tab, station + 1, slant) }
+// Builds a line from station 1 on, with a gap for each none.
+pub fn add_fences(tab: BrowserTab, slants: [Int?]) {
+  for station, wanted in slants {
+    if wanted is some(slant) { add_fence(tab, station + 1, slant) }
+  }
 }
 
 pub fn toggle_chart(tab: BrowserTab, number: Int) { tab.click("Chart for station {number}") }
@@ -112,7 +114,7 @@ pub fn stars_shown(tab: BrowserTab) -> List<Text> {
 }
 
 // This line makes par for the first mold, and also packs it with Corner 1 at 61.
-pub const first_mold_slants: List<Int> = [20, 55, 45, -20]
+pub const first_mold_slants: List<Int?> = [20, 55, 45, -20]
 
 pub fn win_first_mold(tab: BrowserTab) {
   choose(tab, "Your own")

@@ -53,7 +53,7 @@ type Deed = turn_a_fence | choose_another | clear | reshape | win_another | win_
 test "whatever another window saves as a star is earned, and in either order, both are kept" {
   set_time_limit(600s)
   title = each("Drop", "Your own")
-  slants: List<Int> = if title == "Drop" { [20, -70] } else { first_mold_slants }
+  slants: List<Int?> = if title == "Drop" { [20, -70] } else { first_mold_slants }
   deed = Deed.all[each(0..Deed.all.size)]
   (winner, other) = (open_page(browser: "winner"), open_page(browser: "other"))
   overlap(winner, other, () => {

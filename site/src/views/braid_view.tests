@@ -1,5 +1,5 @@
 import test_tabs { css, wait }
-import ../helpers { add_fence, color, open_bare_belt, set_mold }
+import ../helpers { add_fence, add_fences, color, open_bare_belt, set_mold }
 import ../rules/samples { crowded_mold }
 
 with test_tabs
@@ -30,7 +30,7 @@ test "the thinnest rejected strand is named, and is the only red one" {
 test "strands merge fence by fence, until there's no exception" {
   tab = open_bare_belt("Wedge")
   expect tab.name_of(css("#braid")) == "The braid: 360 starting angles. 1 of 360 packed."
-  for number, slant in [-20, -65, -40] { add_fence(tab, number + 1, slant) }
+  add_fences(tab, [-20, -65, -40])
   expect tab.name_of(css("#braid"))
     == "The braid: 360 starting angles, then 3, then 2, then 1. 360 of 360 packed."
   expect tab.has_text(css(".exception"), "No exceptions.")
@@ -49,7 +49,7 @@ test "the trial piece follows the exception, unless it's given an angle of its o
 
 test "one rope that faces the wrong way isn't called an exception" {
   tab = open_bare_belt("Heart")
-  for number, slant in [20, 45, 60] { add_fence(tab, number + 1, slant) }
+  add_fences(tab, [20, 45, 60])
   expect tab.texts(css(".exception"))
     == ["All alike, but not facing forward. Every piece arrives 136° off."]
 }
@@ -57,7 +57,7 @@ test "one rope that faces the wrong way isn't called an exception" {
 test "a rope that misses the box's heading ends clear of the green, and one that's packed ends on it" {
   set_time_limit(120s)
   tab = open_bare_belt("Shell")
-  for number, slant in [20, 75, 30, 25] { add_fence(tab, number + 1, slant) }
+  add_fences(tab, [20, 75, 30, 25])
   expect tab.name_of(css("#braid")).ends_with("then 1. 0 of 360 packed.")
   expect color(tab, "#braid", 1000.0, 150.0) == green
   expect [147.0, 153.0].all(y => color(tab, "#braid", 1000.0, y) == bare)

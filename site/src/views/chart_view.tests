@@ -1,8 +1,8 @@
 import test_tabs { BrowserTab, css, role, wait }
 import ../chart_helpers { cell_under, headings, is_open, marked, open_chart, rows }
 import ../helpers {
-  Screen, add_fence, add_fences, choose, fences, open_bare_belt, open_page, point, run_whole_batch,
-  set_mold, stars_shown, toggle_chart,
+  Screen, add_fences, choose, fences, open_bare_belt, open_page, point, run_whole_batch, set_mold,
+  stars_shown, toggle_chart,
 }
 import ../rules/mold { Mold }
 import ../rules/samples { crowded_mold }
@@ -144,7 +144,7 @@ test "the chart follows a reshaping, in another tab or this one, and needs no pa
 test "the keyboard fills the gap in the Heart's line, and a batch then earns gold" {
   set_time_limit(120s)
   tab = open_bare_belt("Heart")
-  for (number, slant) in [(1, 20), (3, 60), (4, 80)] { add_fence(tab, number, slant) }
+  add_fences(tab, [20, none, 60, 80])
   tab.press_in("Chart for station 2", "enter")
   expect rows(tab) == ["A 132", "B 123", "C 105"]
   expect under(tab, "40° down") == "A packed, B packed, C, 3, 255"

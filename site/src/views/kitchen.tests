@@ -4,7 +4,7 @@ import ../helpers {
   add_fence, color, counts, fences, open_bare_belt, open_page, run_whole_batch, set_mold,
   stars_shown, win_first_mold,
 }
-import ../rules/samples { random_mold }
+import ../rules/samples { crowded_mold, random_mold }
 
 with test_tabs
 
@@ -65,12 +65,7 @@ test "a symmetrical chocolate can't be packed, and the page says so" {
   set_time_limit(120s)
   tab = open_kitchen()
   expect tab.has_text(css(".kitchen"), "It can be packed with 4 fences.")
-  for corner in 1..=8 {
-    tab.type("Corner {corner}", if corner % 2 == 0 { "80" } else { "40" })
-  }
-
-  tab.type("Balance across", "0")
-  tab.type("Balance down", "0")
+  set_mold(tab, Mold { lengths: [40, 80, 40, 80, 40, 80, 40, 80], across: 0, down: 0 })
   expect tab.has_text(css(".kitchen"), "It has 4 ways to rest. Five fences can't pack it")
   tab.click("Done")
   expect tab.is_disabled("Hint") and tab.has_text(css(".order"), "Five fences can't pack it")
@@ -87,7 +82,7 @@ fn advice(tab: BrowserTab) -> List<Text> {
 test "a lopsided mold with six sides is told to lose some" {
   set_time_limit(120s)
   tab = open_kitchen()
-  set_mold(tab, Mold { lengths: [68, 60, 33, 36, 33, 90, 44, 61], across: -16, down: -12 })
+  set_mold(tab, crowded_mold)
   expect advice(tab) == ["It has 6 ways to rest. {fewer_sides}", fewer_sides]
 }
 
@@ -211,10 +206,7 @@ test "two tabs show the same star, and either can go back to it" {
 test "a turned pocket turns the box, the green line and the figures with it" {
   set_time_limit(120s)
   tab = open_kitchen()
-  for spoke, length in [90, 30, 60, 30, 50, 30, 80, 30] {
-    tab.type("Corner {spoke + 1}", "{length}")
-  }
-
+  set_mold(tab, Mold { lengths: [90, 30, 60, 30, 50, 30, 80, 30] })
   tab.click("Done")
   add_fence(tab, 1, -45)
   wait(1s)

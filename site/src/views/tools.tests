@@ -1,7 +1,8 @@
 import random
 import test_tabs { BrowserTab, css }
 import ../helpers {
-  add_fence, choose, counts, fences, open_bare_belt, open_page, run_whole_batch, stars_shown,
+  add_fence, add_fences, choose, counts, fences, open_bare_belt, open_page, run_whole_batch,
+  stars_shown,
 }
 
 with test_tabs
@@ -31,7 +32,7 @@ test "a hint goes away when the fences change" {
 
 test "a hint takes away a fence that spoils a good line" {
   tab = open_bare_belt("Drop")
-  for (number, slant) in [(1, 45), (2, -70), (5, 45)] { add_fence(tab, number, slant) }
+  add_fences(tab, [45, -70, none, none, 45])
   tab.click("Hint")
   expect tab.texts(css(".hint p")) == ["Remove the fence at the fifth station."]
   tab.click("Do it")
