@@ -1,7 +1,7 @@
 import json
 import test_tabs { BrowserTab, css, wait }
 import ../helpers {
-  add_fence, color, counts, fences, open_bare_belt, open_page, run_whole_batch, set_mold,
+  add_fence, color, counts, fences, open_bare_belt, open_page, run_whole_batch, saves, set_mold,
   stars_shown, win_first_mold,
 }
 import ../rules/samples { crowded_mold, random_mold }
@@ -244,7 +244,7 @@ test "a drag of any handle that's taken back, interrupted or brought home leaves
   set_time_limit(300s)
   tab = open_starred_kitchen()
   ending = each(Ending.escape, Ending.interruption, Ending.home)
-  (saved, shown) = (tab.stored(:local, "every-chocolate"), tab.screen())
+  (saved, shown) = (saves(tab), tab.screen())
   for handle in List.filled_by(mold.spoke_count, spoke => Handle.corner(spoke)) + [Handle.balance] {
     home = handles.position(mold.Mold {}, handle)
     away = home + home / home.length() * (if home.length() > 70.0 { -15.0 } else { 15.0 })
@@ -255,7 +255,7 @@ test "a drag of any handle that's taken back, interrupted or brought home leaves
     if ending == :escape { tab.press("escape") }
     if ending == :home { tab.finger_move(css("#worktop"), from.x, from.y) }
     if ending == :interruption { tab.cancel_touch() } else { tab.finger_up() }
-    expect tab.stored(:local, "every-chocolate") == saved and tab.screen() == shown
+    expect saves(tab) == saved and tab.screen() == shown
   }
 }
 

@@ -2,7 +2,7 @@ import random
 import test_tabs { BrowserTab, css, wait }
 import ../chart_helpers { cell_under, headings, is_open, marked, open_chart }
 import ../helpers {
-  add_fence, color, counts, fences, open_page, run_whole_batch, stars_shown, toggle_chart,
+  add_fence, color, counts, fences, open_page, run_whole_batch, saves, stars_shown, toggle_chart,
 }
 
 with test_tabs
@@ -38,7 +38,7 @@ test "pointing at a column shows the braid that building it would, until the poi
 test "a batch rides on through a preview, and goes by the fences that are built" {
   set_time_limit(120s)
   tab = open_chart("Drop", [20], 2)
-  (saved, trial) = (tab.stored(:local, "every-chocolate"), tab.texts(css(".trial span")))
+  (saved, trial) = (saves(tab), tab.texts(css(".trial span")))
   tab.click("Hint")
   hint = tab.texts(css(".hint p"))
   tab.click("Run a batch of 12")
@@ -51,7 +51,7 @@ test "a batch rides on through a preview, and goes by the fences that are built"
   wait(12s)
   expect previews(tab) == ["Preview: 70° up at station 2"]
   expect counts(tab) == [0, 12, 0] and stars_shown(tab) == []
-  expect saved is not none and tab.stored(:local, "every-chocolate") == saved
+  expect not saved.is_empty() and saves(tab) == saved
   tab.reload()
   expect fences(tab) == ["20° down"] and not is_open(tab)
 }
@@ -61,7 +61,7 @@ test "opening, previewing and closing save nothing, and leave a full box as it i
   tab = open_page()
   tab.click("Flip fence 2")
   run_whole_batch(tab)
-  saved = tab.stored(:local, "every-chocolate")
+  saved = saves(tab)
   for number in 1..=5 {
     toggle_chart(tab, number)
     tab.hover("80° down")
@@ -70,7 +70,7 @@ test "opening, previewing and closing save nothing, and leave a full box as it i
 
   tab.press("escape")
   expect counts(tab) == [12, 0, 0] and stars_shown(tab) == ["Cordial gold"]
-  expect tab.stored(:local, "every-chocolate") == saved
+  expect saves(tab) == saved
 }
 
 test "the keys preview until the focus leaves the columns, or the chart closes" {
