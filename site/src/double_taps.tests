@@ -89,6 +89,18 @@ test "for half a second after any of the three buttons moves the page, no tap ch
   expect fences(tab) == ["45° down"]
 }
 
+test "a tap on the trial piece's slider has to wait too" {
+  set_time_limit(120s)
+  tab = open_full_box()
+  tab.tap(again)
+  wait(100ms)
+  tab.tap("Trial piece's angle")
+  expect tab.is_visible("Trial piece at 70°") and tab.value("Trial piece's angle") == "70"
+  wait(1s)
+  tab.tap("Trial piece's angle")
+  expect tab.is_visible("Trial piece at 0°") and tab.is_visible("Skip to the end")
+}
+
 test "a finger that lands within the half second builds nothing, however late it lifts" {
   set_time_limit(120s)
   tab = open_full_box()

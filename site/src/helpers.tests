@@ -70,6 +70,8 @@ pub fn counts(tab: BrowserTab) -> List<Int> {
   tab.texts(css(".tally dd")).map(text => text.to_int() else panic("a count is a number"))
 }
 
+pub fn verdict(tab: BrowserTab) -> Text { tab.texts(css(".verdict"))[0] }
+
 // Builds a line from station 1 on, with a gap for each none.
 pub fn add_fences(tab: BrowserTab, slants: [Int?]) {
   for station, wanted in slants {

@@ -2,14 +2,12 @@
 import test_tabs { BrowserTab, css, wait }
 import ./helpers {
   add_fence, add_fences, choose, counts, fences, open_bare_belt, open_page, repeat_whole_batch,
-  run_whole_batch, stars_shown, toggle_chart,
+  run_whole_batch, stars_shown, toggle_chart, verdict,
 }
 
 with test_tabs
 
 const again = "Same dozen again"
-
-fn verdict(tab: BrowserTab) -> Text { tab.texts(css(".verdict"))[0] }
 
 // What the verdict says after "Last time: ", if it says that.
 fn last_time(tab: BrowserTab) -> Text? { Text(try verdict(tab).cut_text(" Last time: ").1) }

@@ -2,7 +2,7 @@
 import test_tabs { css, role, wait }
 import ./helpers {
   add_fence, add_fences, choose, counts, fences, first_mold_slants, open_bare_belt, open_page,
-  run_whole_batch, stars_shown,
+  run_whole_batch, saves, stars_shown,
 }
 
 with test_tabs
@@ -69,6 +69,26 @@ test "if a saved fence is impossible, the game starts afresh, and stars can be e
   run_whole_batch(tab)
   tab.reload()
   expect stars_shown(tab) == ["Cordial gold"]
+}
+
+test "a star whose key is damaged is the only thing lost, and can be won back" {
+  set_time_limit(120s)
+  tab = open_page()
+  tab.click("Flip fence 2")
+  run_whole_batch(tab)
+  choose(tab, "Drop")
+  add_fences(tab, [20, -70])
+  run_whole_batch(tab)
+  expect stars_shown(tab) == ["Cordial gold", "Drop gold"]
+  key = saves(tab).keys().first_where(it => it.contains("drop")) else panic("its star has a key")
+  tab.store(:local, key.replace("gold", "gxld"), tab.stored(:local, key))
+  tab.store(:local, key, none)
+  tab.reload()
+  expect stars_shown(tab) == ["Cordial gold"] and fences(tab) == ["20° down", "70° up"]
+  run_whole_batch(tab)
+  expect stars_shown(tab) == ["Cordial gold", "Drop gold"]
+  tab.reload()
+  expect stars_shown(tab) == ["Cordial gold", "Drop gold"]
 }
 
 test "the game can be played when nothing can be saved" {

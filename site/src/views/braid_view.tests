@@ -1,5 +1,5 @@
 import test_tabs { css, wait }
-import ../helpers { add_fence, add_fences, color, open_bare_belt, set_mold }
+import ../helpers { add_fence, add_fences, choose, color, counts, open_bare_belt, set_mold }
 import ../rules/samples { crowded_mold }
 
 with test_tabs
@@ -45,6 +45,22 @@ test "the trial piece follows the exception, unless it's given an angle of its o
   expect tab.is_visible("Trial piece at 50°") and color(tab, "#braid", 84.0, 186.0) == "#ffffff"
   tab.click("Follow the exception")
   expect tab.value("Trial piece's angle") == "-148"
+}
+
+test "a batch rides on when the trial piece is turned, and another chocolate forgets that angle" {
+  set_time_limit(120s)
+  tab = open_bare_belt("Wedge")
+  add_fence(tab, 1, -45)
+  expect tab.is_visible("Trial piece at −148°")
+  tab.click("Run a batch of 12")
+  wait(1s)
+  tab.type("Trial piece's angle", "50")
+  expect tab.is_visible("Trial piece at 50°") and tab.is_enabled("Follow the exception")
+  wait(4s)
+  expect tab.is_visible("Skip to the end") and 0 < counts(tab)[2] < 12
+  choose(tab, "Cordial")
+  choose(tab, "Wedge")
+  expect tab.is_visible("Trial piece at −148°") and tab.is_disabled("Follow the exception")
 }
 
 test "one rope that faces the wrong way isn't called an exception" {

@@ -238,6 +238,26 @@ test "Escape takes back a drag, and the star is kept" {
   expect tab.value("Corner 3") == "50"
 }
 
+test "two fingers drag a corner each, and Escape takes back only the one that's still held" {
+  set_time_limit(120s)
+  tab = open_kitchen()
+  corners = ["Corner 3", "Corner 7"]
+  for (finger, home, away) in [(1, 50.0, 70.0), (2, -50.0, -75.0)] {
+    (from, to) = (on_screen(tab, at(home, 0.0)), on_screen(tab, at(away, 0.0)))
+    tab.finger_down(css("#worktop"), from.x, from.y, finger: finger)
+    tab.finger_move(css("#worktop"), to.x, to.y, finger: finger)
+  }
+
+  expect corners.map(name => tab.value(name)) == ["70", "75"]
+  tab.finger_up(finger: 1)
+  tab.press("escape")
+  tab.finger_up(finger: 2)
+  expect tab.is_visible(css(".kitchen")) and corners.map(name => tab.value(name)) == ["70", "50"]
+  tab.reload()
+  tab.click("Reshape it")
+  expect corners.map(name => tab.value(name)) == ["70", "50"]
+}
+
 type Ending = escape | interruption | home
 
 test "a drag of any handle that's taken back, interrupted or brought home leaves all as it was" {

@@ -92,6 +92,17 @@ test "the keys preview until the focus leaves the columns, or the chart closes" 
   expect is_open(tab) and previews(tab) == []
 }
 
+test "an arrow key previews nothing while Ctrl is held" {
+  set_time_limit(120s)
+  tab = open_page()
+  toggle_chart(tab, 2)
+  tab.hover(css(".exception"))
+  tab.press("ctrl+right")
+  expect previews(tab) == []
+  tab.press("right")
+  expect previews(tab) == ["Preview: 50° down at station 2"]
+}
+
 test "the pointer and the keys take turns, and a click or a tap leaves no preview behind" {
   set_time_limit(120s)
   tab = open_page()

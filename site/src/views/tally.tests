@@ -1,5 +1,8 @@
 import test_tabs { BrowserTab, css, wait }
-import ../helpers { add_fence, choose, color, counts, open_bare_belt, run_whole_batch }
+import ../helpers {
+  add_fence, add_fences, choose, color, counts, first_mold_slants, open_bare_belt, run_whole_batch,
+  verdict,
+}
 
 with test_tabs
 
@@ -28,7 +31,7 @@ test "the counts add up all through a batch, and the box holds those that were p
   [packed, rejected, 0] = counts(tab) else panic("the batch should be over")
   expect packed > 0 and rejected > 0 and packed != rejected
   expect filled_pockets(tab) == packed
-  expect tab.texts(css(".verdict"))[0].starts_with("{rejected} of 12 didn't fit.")
+  expect verdict(tab).starts_with("{rejected} of 12 didn't fit.")
 }
 
 test "pieces that are all alike but upside down are rejected, and flipping the fence packs them" {
@@ -59,4 +62,28 @@ test "changing a fence or the chocolate calls off a batch" {
   if each(true, false) { tab.click("Flip fence 1") } else { choose(tab, "Cat") }
   wait(1s)
   expect counts(tab) == [0, 0, 12] and filled_pockets(tab) == 0
+}
+
+test "with no fences, the braid says so, and the verdict asks for one" {
+  set_time_limit(120s)
+  tab = open_bare_belt("Cordial")
+  expect tab.texts(css(".exception"))[0]
+    .starts_with("With no fences, pieces arrive just as they fell.")
+  tab.click("Run a batch of 12")
+  expect verdict(tab) == "Changing a fence calls off the batch."
+  wait(12s)
+  expect verdict(tab).ends_with("Try adding a fence.")
+}
+
+test "the Shell's full box leads on to Your own, which is the last" {
+  set_time_limit(120s)
+  tab = open_bare_belt("Shell")
+  add_fences(tab, [20, 75, 30, 25, -20])
+  run_whole_batch(tab)
+  next = css(".tally button", showing: "Next")
+  expect tab.texts(next) == ["Next: Your own"]
+  tab.click(next)
+  add_fences(tab, first_mold_slants)
+  run_whole_batch(tab)
+  expect verdict(tab).starts_with("A perfect box!") and tab.count(next) == 0
 }
