@@ -2,7 +2,7 @@ import widgets/floating
 import widgets/tabs
 import widgets/toasts
 import widgets/tooltips
-import ./presses
+import ./taps
 import ./views/belt { Belt }
 import ./views/braid_view { Braid, Exception, PreviewNote }
 import ./views/chart_view { OpenChart }
@@ -16,7 +16,7 @@ import ./views/tally { Tally }
 import ./views/tools { Tools }
 
 view Page() {
-  <main class="factory dark" on.mount={presses.listen()} on.keydown.escape={escape(event)}>
+  <main class="factory dark" on.mount={taps.listen()} on.keydown.escape={escape(event)}>
     <header>
       <h1>"Every Chocolate " <em>"Facing Forward"</em></h1>
       <p>"No sensors, no hands. Just a belt and a few slanted fences."</p>

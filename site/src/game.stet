@@ -1,7 +1,6 @@
 // What the player has chosen and built, and the batch that's on the belt.
 import storage
 import widgets/toasts
-import ./presses
 import ./rules/angle { Angle }
 import ./rules/assortment { Kind }
 import ./rules/batch { Batch, dozen }
@@ -16,6 +15,7 @@ import ./scene/handles { Handle }
 import ./scene/run { Run }
 import ./scene/vector { Vector }
 import ./stars
+import ./taps
 
 const storage_key = "every-chocolate"
 
@@ -92,13 +92,13 @@ fn clear_away_batch() {
 }
 
 pub fn set_fence(station: Station, to: Fence?) {
-  if presses.is_stray or @built.stations[station] == to { return }
+  if taps.is_stray or @built.stations[station] == to { return }
   name = @kind.name
   @saved.change(it => it.lines.get_or_insert(name, Line {}).stations[station] = to)
 }
 
 pub fn reshape(handle: Handle, point: Vector) {
-  if presses.is_stray { return }
+  if taps.is_stray { return }
   @saved.change(it => it.remold(handles.pulled(it.own_mold, handle, point)))
 }
 
@@ -111,7 +111,7 @@ pub fn go_back_to_starred() {
 }
 
 pub fn clear_belt() {
-  if not presses.is_stray { replace_line(@kind, Line {}, "Cleared") }
+  if not taps.is_stray { replace_line(@kind, Line {}, "Cleared") }
 }
 
 // Fences may have been built since a Clear, here or in another tab, so an Undo can be undone too.
@@ -123,7 +123,7 @@ action replace_line(of: Kind, take wanted: Line, verb: Literal) {
 
   // A stray tap takes the toast away, so the offer is made again.
   while await toasts.show_with_button("{verb} the fences for {of.title}.", "Undo") {
-    if not presses.is_stray { return replace_line(of, displaced, "Replaced") }
+    if not taps.is_stray { return replace_line(of, displaced, "Replaced") }
   }
 }
 

@@ -5,9 +5,9 @@ import ../game
 import ../paint/chocolate { Sprite }
 import ../paint/factory { Factory }
 import ../paint/ink
-import ../presses
 import ../scene/floor
 import ../scene/route { Route }
+import ../taps
 import ../words
 import ./grip
 
@@ -62,7 +62,7 @@ pub action show_the_box() {
     document.element("canvas.belt").scroll_into_view(block: :nearest, inline: :end)
   }
 
-  if page.rect("canvas.belt") != before { presses.page_has_jumped() }
+  if page.rect("canvas.belt") != before { taps.note_jump() }
 }
 
 fn animate(canvas: HTMLCanvasElement) {

@@ -5,17 +5,17 @@ import ../rules/fence { Fence }
 import ../rules/line { Station }
 import ../scene/aiming
 import ../scene/floor
-import ../scene/touch { Touch }
 import ../scene/vector { Vector, at }
+import ../taps
 
 // The pivot is kept from the press, since it may slide along its gantry as the fence turns.
 data Grip { pointer: Int, kind: Kind, station: Station, pivot: Vector, before: Fence? }
 
-// A finger on a +, which may yet turn out to be scrolling.
-data Tap { finger: Touch, kind: Kind, station: Station }
+// The + that a finger has landed on.
+data Plus { kind: Kind, station: Station }
 
 var grip: Grip? = none
-var tap: Tap? = none
+live finger = taps.finger<Plus>(on.tap: tap_plus(value))
 pub var is_in_reach = false
 pub live is_held = @grip is not none
 
@@ -25,8 +25,9 @@ pub fn press(event: PointerEvent) {
   if event.button != 0 or @is_held { return }
   station = aiming.station_near(game.built, point_of(event)) else return
   (pivot, before) = (floor.pivot(game.built, station), game.built.stations[station])
-  if before is none and Touch.of(event) is some(finger) {
-    @tap = Tap { finger, kind: game.kind, station }
+  if before is none and taps.is_finger(event) {
+    @finger.land(event)
+    @finger.hold_back(Plus { kind: game.kind, station })
     return
   }
 
@@ -36,7 +37,7 @@ pub fn press(event: PointerEvent) {
 
 pub fn move(event: PointerEvent) {
   @is_in_reach = aiming.station_near(game.built, point_of(event)) is not none
-  if edit @tap is some(pending) { pending.finger.follow(event) }
+  @finger.follow(event)
   held = @grip else return
   if held.pointer != event.id or held.kind != game.kind { return }
   aimed = aiming.fence_through(held.pivot, point_of(event)) else return
@@ -45,18 +46,18 @@ pub fn move(event: PointerEvent) {
 
 pub fn release(event: PointerEvent) {
   if @grip?.pointer == event.id { @grip = none }
-  if @tap?.finger.pointer != event.id { return }
-  lifted = @tap.take() else return
-  if lifted.finger.course == :still
-      and lifted.kind == game.kind
-      and game.built.stations[lifted.station] is none {
-    game.set_fence(lifted.station, fence.usual)
+  if @finger.pointer == event.id { @finger.lift() }
+}
+
+fn tap_plus(tapped: Plus) {
+  if tapped.kind == game.kind and game.built.stations[tapped.station] is none {
+    game.set_fence(tapped.station, fence.usual)
   }
 }
 
 // Puts back what was there before the press.
 pub fn cancel() {
-  @tap = none
+  @finger.forget()
   held = @grip.take() else return
   if held.kind == game.kind { game.set_fence(held.station, held.before) }
 }
