@@ -8,7 +8,7 @@ import ./rules/braid
 import ./rules/fence { Fence }
 import ./rules/line { Line, Station }
 import ./rules/piece { Piece }
-import ./rules/progress { Medal, Progress }
+import ./rules/progress { Medal }
 import ./rules/ride
 import ./rules/solver
 import ./scene/handles { Handle }
@@ -27,14 +27,7 @@ const batch_speed = 310.0
 
 live saved = storage.slot(storage_key, progress.first_visit(), from_text: progress.read)
 
-// Stars are saved apart, where no other save can overwrite them. Earlier pages left theirs in
-// `saved`.
-live starred = with_stars(@saved.value)
-
-fn with_stars(take shown: Progress) -> Progress {
-  shown.collect(stars.earned)
-  shown
-}
+live collection = @saved.value.all_stars(stars.earned)
 
 pub var kind = @saved.value.last_kind
 
@@ -48,7 +41,7 @@ pub var current_run: Run? = none
 var cleared_away: Batch? = none
 
 pub live own_mold = @saved.value.own_mold
-pub live can_go_back = @starred.way_back() is not none
+pub live can_go_back = @collection.way_back(@own_mold) is not none
 pub live piece = Piece(@kind.shape(own_mold: @own_mold))
 pub live pocket = ride.pocket(@piece)
 pub live par = solver.par(@piece)
@@ -72,7 +65,7 @@ tested claim if @counted is some(counted) {
 // A dozen never outlasts its chocolate's shape.
 tested claim if @latest is some(latest) { latest.piece == @piece }
 
-pub fn medal(of: Kind) -> Medal? { @starred.medal(of) }
+pub fn medal(of: Kind) -> Medal? { @collection.medal(of, @own_mold) }
 
 pub fn choose(chosen: Kind) {
   @kind = chosen
@@ -104,10 +97,7 @@ pub fn reshape(handle: Handle, point: Vector) {
 
 pub fn go_back_to_starred() {
   earned = stars.earned
-  @saved.change(it => {
-    it.collect(earned)
-    it.go_back()
-  })
+  @saved.change(it => it.go_back(it.all_stars(earned)))
 }
 
 pub fn clear_belt() {
@@ -147,7 +137,7 @@ fn award_medal() {
     star = @saved.value.star_for(@kind, counted) else return
 
     // If storage is full, the slot tells the player so, and tries again with its next save.
-    if not stars.keep(star) { @saved.change(it => it.collect([star])) }
+    if not stars.keep(star) { @saved.change(it => it.keep_within(star)) }
   }
 }
 

@@ -13,11 +13,11 @@ fn finished(saved: Progress, kind: Kind) -> Batch {
   counted
 }
 
-fn Progress.award(edit self, kind: Kind, counted: Batch) {
-  if @star_for(kind, counted) is some(star) { @collect([star]) }
+fn won(saved: Progress, kind: Kind) -> Star {
+  saved.star_for(kind, finished(saved, kind)) else panic("the line fills the box")
 }
 
-fn star_count(saved: Progress) -> Int { saved.medals.size + saved.own_medals.size }
+fn star_count(stars: Collection) -> Int { stars.medals.size + stars.own_medals.size }
 
 fn at_par(kind: Kind) -> Progress {
   var built = Line {}, saved = Progress {}
@@ -30,18 +30,16 @@ fn at_par(kind: Kind) -> Progress {
 
 test "a full box at par earns gold for that chocolate alone, once its last piece is in" {
   kind = Kind.all[each(0..Kind.all.size)]
-  var saved = at_par(kind)
-  saved.award(kind, dropped(saved, kind))
-  expect star_count(saved) == 0
-  saved.award(kind, finished(saved, kind))
-  expect saved.medal(kind) == :gold and star_count(saved) == 1
+  saved = at_par(kind)
+  expect saved.star_for(kind, dropped(saved, kind)) is none
+  stars = saved.all_stars([won(saved, kind)])
+  expect stars.medal(kind, saved.own_mold) == :gold and star_count(stars) == 1
 }
 
 test "one chocolate's full box earns nothing for another with the same fences" {
   var saved = at_par(:cordial)
   saved.lines[Kind.drop.name] = saved.line(:cordial)
-  saved.award(:drop, finished(saved, :cordial))
-  expect star_count(saved) == 0
+  expect saved.star_for(:drop, finished(saved, :cordial)) is none
 }
 
 test "a full box earns nothing once its fences or its mold have changed" {
@@ -53,19 +51,18 @@ test "a full box earns nothing once its fences or its mold have changed" {
     saved.remold(Mold { across: -8 })
   }
 
-  saved.award(:homemade, full)
-  expect full.filled_the_box() and star_count(saved) == 0
+  expect full.filled_the_box() and saved.star_for(:homemade, full) is none
 }
 
 test "a spoke that moves too little to change the outline keeps the star" {
   var saved = at_par(:homemade)
-  saved.award(:homemade, finished(saved, :homemade))
+  star = won(saved, :homemade)
 
   // On a diagonal, 88 and 87 both put the corner at 62, 62.
   nudged = Mold { lengths: [60, 34, 50, 87, 44, 88, 50, 34] }
   expect nudged.shape() == saved.own_mold.shape()
   saved.remold(nudged)
-  expect saved.own_mold == nudged and saved.medal(:homemade) == :gold
+  expect saved.own_mold == nudged and saved.all_stars([star]).medal(:homemade, nudged) == :gold
 }
 
 // The twin gives the first mold's shape. All four have par 4, and one line packs them all.
@@ -82,17 +79,18 @@ fn Sample.mold(self) -> Mold {
 
 type Step = reshape(Sample) | win(Medal) | lose | go_back | reload
 
-fn run_with(edit saved: Progress, fourth: Fence?, fifth: Fence?) {
+fn run_with(edit saved: Progress, fourth: Fence?, fifth: Fence?) -> Star? {
   saved.lines[Kind.homemade.name] = Line { stations: [down(20), down(55), down(45), fourth, fifth] }
-  saved.award(:homemade, finished(saved, :homemade))
+  saved.star_for(:homemade, finished(saved, :homemade))
 }
 
 test "each homemade shape shows the best star that it has earned, and no other's" (
   steps: [Step; 12],
+  has_room: Bool,
 ) {
   set_time_limit(120s)
   var saved = Progress {}, present = Sample.first, best: [Medal?; 3] = [none; 3]
-  var last_winner: Sample? = none
+  var last_winner: Sample? = none, saved_apart = List<Star>()
   for step in steps {
     match step {
       :reshape(sample) => {
@@ -100,13 +98,15 @@ test "each homemade shape shows the best star that it has earned, and no other's
         present = sample
       }
       :win(medal) => {
-        run_with(edit saved, up(20), if medal == :silver { up(20) } else { none })
+        star = run_with(edit saved, up(20), if medal == :silver { up(20) } else { none })
+          else panic("the line fills the box")
+        if has_room { saved_apart.push(star) } else { saved.keep_within(star) }
         if best[present.shape_number] != :gold { best[present.shape_number] = medal }
         last_winner = present
       }
-      :lose => run_with(edit saved, none, none)
+      :lose => { expect run_with(edit saved, none, none) is none }
       :go_back => {
-        saved.go_back()
+        saved.go_back(saved.all_stars(saved_apart))
         if last_winner is some(winner) and winner.shape_number != present.shape_number {
           present = winner
         }
@@ -114,9 +114,11 @@ test "each homemade shape shows the best star that it has earned, and no other's
       :reload => saved = read(json.encode(saved)) else panic("what was saved can be read")
     }
 
-    expect saved.own_mold == present.mold() and saved.medal(:homemade) == best[present.shape_number]
+    stars = saved.all_stars(saved_apart)
+    expect saved.own_mold == present.mold()
+    expect stars.medal(:homemade, saved.own_mold) == best[present.shape_number]
     elsewhere = if last_winner?.shape_number == present.shape_number { none } else { last_winner }
-    expect saved.way_back() == elsewhere.map(winner => winner.mold())
+    expect stars.way_back(saved.own_mold) == elsewhere.map(winner => winner.mold())
   }
 }
 
@@ -124,10 +126,14 @@ test "an earlier page's homemade star goes to the mold that's saved with it, and
   medal = each(Medal.silver, Medal.gold)
   text = `{"medals":{"homemade":"MEDAL","cat":"silver"},"own_mold":{"across":7}}`
   var saved = read(text.replace("MEDAL", medal.name)) else panic("it can be read")
-  expect saved.medal(:homemade) == medal and saved.medal(:cat) == :silver
+  stars = saved.all_stars([])
+  expect stars.medal(:homemade, saved.own_mold) == medal
+  expect stars.medal(:cat, saved.own_mold) == :silver
   saved.remold(Sample.first.mold())
   saved = read(json.encode(saved)) else panic("it can be read")
-  expect saved.medal(:homemade) is none and star_count(saved) == 2
-  saved.go_back()
-  expect saved.own_mold == Sample.shifted.mold() and saved.medal(:homemade) == medal
+  later = saved.all_stars([])
+  expect later.medal(:homemade, saved.own_mold) is none and star_count(later) == 2
+  saved.go_back(later)
+  expect saved.own_mold == Sample.shifted.mold()
+  expect saved.all_stars([]).medal(:homemade, saved.own_mold) == medal
 }
