@@ -6,7 +6,8 @@
 //
 // Or it may be stray. The player can't have aimed it, because the page had just jumped, or it was
 // only to stop the page from gliding. `listen` judges each press before any control hears of it,
-// and `is_stray` has the answer until that press is over. A `finger` reports no stray tap.
+// and `is_stray` has the answer until that press is over. No control has to ask: a `finger` hands
+// over no stray tap, and `saving.change` lets none change a fence or the mold.
 import browser
 import ./scene/vector { Vector, at }
 

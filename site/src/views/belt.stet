@@ -1,12 +1,12 @@
 // The moving picture of the belt.
 import browser
 import page
-import ../game
 import ../paint/chocolate { Sprite }
 import ../paint/factory { Factory }
 import ../paint/ink
 import ../scene/floor
 import ../scene/route { Route }
+import ../state/game
 import ../taps
 import ../words
 import ./grip

@@ -1,7 +1,6 @@
 // The braid, and the words that go with it.
 import browser
 import icons { Icon }
-import ../game
 import ../paint/chocolate { Sprite }
 import ../paint/diagram { Diagram }
 import ../paint/ink
@@ -9,6 +8,7 @@ import ../rules/angle
 import ../rules/braid
 import ../scene/floor
 import ../scene/plait
+import ../state/game
 import ../words
 import ./planning
 import ./slider { Slider }

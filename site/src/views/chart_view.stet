@@ -2,11 +2,11 @@
 import browser
 import icons { Icon }
 import page
-import ../game
 import ../paint/diagram
 import ../rules/chart { Chart, Column, Row }
 import ../rules/fence { Fence }
 import ../rules/line { Station }
+import ../state/game
 import ../words
 import ./planning
 

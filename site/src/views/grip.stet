@@ -1,11 +1,11 @@
 // Adding a fence on the belt, and turning one by dragging it.
-import ../game
 import ../rules/assortment { Kind }
 import ../rules/fence { Fence }
 import ../rules/line { Station }
 import ../scene/aiming
 import ../scene/floor
 import ../scene/vector { Vector, at }
+import ../state/game
 import ../taps
 
 // The pivot is kept from the press, since it may slide along its gantry as the fence turns.

@@ -1,7 +1,6 @@
 // The dialog in which the player shapes a chocolate of their own.
 import browser
 import widgets/dialog
-import ../game
 import ../paint/ink
 import ../paint/worktop
 import ../rules/mold { Mold, furthest_shift }
@@ -9,6 +8,8 @@ import ../rules/piece { Piece }
 import ../rules/solver
 import ../scene/handles { Handle }
 import ../scene/vector { Vector, at, toward }
+import ../state/game
+import ../state/stars
 import ../words
 import ./slider { Slider }
 
@@ -40,7 +41,7 @@ pub view Kitchen(on.close) {
       <p role="status">
         "It has {words.ways_to_rest(@piece)}. {words.prospects(@piece, solver.par(@piece))}"
       </p>
-      <button disabled={not game.can_go_back} on.click={game.go_back_to_starred()}>
+      <button disabled={not stars.can_go_back} on.click={stars.go_back_to_starred()}>
         "Back to my starred shape"
       </button>
       <button class="primary" on.click={on.close()}>"Done"</button>

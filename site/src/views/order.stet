@@ -1,9 +1,9 @@
 // The card that describes the chocolate to be packed.
 import browser
-import ../game
 import ../paint/chocolate { Sprite }
 import ../paint/ink
 import ../paint/portrait
+import ../state/game
 import ../words
 import ./kitchen { Kitchen }
 

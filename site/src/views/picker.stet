@@ -2,13 +2,14 @@
 import browser
 import icons { Icon }
 import widgets/tabs
-import ../game
 import ../paint/chocolate { Sprite }
 import ../paint/ink
 import ../rules/assortment { Kind }
 import ../rules/shape { Shape }
 import ../scene/route { Pose }
 import ../scene/vector { at }
+import ../state/game
+import ../state/stars
 
 pub view Picker() {
   <tabs.Tabs
@@ -27,7 +28,7 @@ pub view Picker() {
         on.mount={paint_thumbnail(element, kind, outline)}
       ></canvas>
       <span>{kind.title}</span>
-      if game.medal(kind) is some(medal) {
+      if stars.medal(kind) is some(medal) {
         <span
           class="medal"
           class.gold={medal == :gold}

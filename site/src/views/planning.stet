@@ -3,11 +3,11 @@
 // The fences and the stars change only by way of Storage, so only the functions that choose a
 // column may use that.
 import widgets/list_keys
-import ../game
 import ../rules/braid
 import ../rules/chart
 import ../rules/fence { Fence }
 import ../rules/line { Line, Station }
+import ../state/game
 
 pub var charted: Station? = none
 

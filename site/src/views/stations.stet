@@ -1,8 +1,8 @@
 // The controls under each station of the belt.
 import icons { Icon }
-import ../game
 import ../rules/fence { Fence, Slant }
 import ../rules/line { Station }
+import ../state/game
 import ../words
 import ./braid_view { TrialAngle }
 import ./chart_view { ChartButton }

@@ -1,8 +1,8 @@
 // The card that runs a batch and counts it.
 import browser
 import icons { Icon }
-import ../game
 import ../rules/batch { Batch, dozen }
+import ../state/game
 import ../words
 import ./belt
 

@@ -1,7 +1,7 @@
 // A hint for someone who's stuck, and a way to start over.
 import icons { Icon }
-import ../game
 import ../rules/solver { Hint }
+import ../state/game
 import ../words
 
 pub view Tools() {

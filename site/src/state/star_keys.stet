@@ -1,11 +1,11 @@
-// Where stars are saved.
+// The keys that stars are saved under. To learn which stars the player has, ask stars.stet.
 //
 // A browser has no lock on its storage, so of two windows that write one key at once, one loses.
 // Each star is therefore a key of its own, and silver's isn't gold's. A key's text only gives the
 // order in which they were last earned.
 import json
 import storage
-import ./rules/progress { Star }
+import ../rules/progress { Star }
 
 const prefix = "every-chocolate/star/"
 
