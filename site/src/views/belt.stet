@@ -6,7 +6,9 @@ import ../paint/factory { Factory }
 import ../paint/ink
 import ../scene/floor
 import ../scene/route { Route }
+import ../state/batches
 import ../state/game
+import ../state/trial
 import ../taps
 import ../words
 import ./grip
@@ -14,7 +16,7 @@ import ./grip
 // In the floor's units a second.
 const trial_speed = 170.0
 
-live trial = Route(game.piece, game.built, game.trial_start)
+live trial_route = Route(game.piece, game.built, trial.start)
 
 // A belt that's too wide for the screen would cut off an instruction that's painted on it, so then
 // the style sheet shows this paragraph in its place.
@@ -72,7 +74,7 @@ fn animate(canvas: HTMLCanvasElement) {
     paint(canvas, travel)
     now = await Window.next_frame()
     if not Window.matches_media("(prefers-reduced-motion: reduce)") {
-      travel = (travel + trial_speed * (now - last_frame) / 1000.0).floor_mod(@trial.length())
+      travel = (travel + trial_speed * (now - last_frame) / 1000.0).floor_mod(@trial_route.length())
     }
 
     last_frame = now
@@ -83,8 +85,8 @@ fn paint(canvas: HTMLCanvasElement, travel: F64) {
   pen = ink.fresh_pen(canvas, floor.width, floor.height) else return
   sprite = Sprite(game.kind, game.piece.shape)
   picture = Factory { sprite, pocket: game.pocket, built: game.built }
-  match game.current_run {
-    some(moving) => picture.paint_run(pen, moving)
-    none => picture.paint_trial(pen, @trial, travel, not is_too_wide())
+  match batches.latest {
+    :on_belt(moving) => picture.paint_run(pen, moving)
+    else => picture.paint_trial(pen, @trial_route, travel, not is_too_wide())
   }
 }

@@ -9,19 +9,20 @@ import ../rules/braid
 import ../scene/floor
 import ../scene/plait
 import ../state/game
+import ../state/trial
 import ../words
 import ./planning
 import ./slider { Slider }
 
 pub view Braid() {
   task repaint {
-    restart on game.kind, game.piece.shape, planning.braided, game.trial_start
+    restart on game.kind, game.piece.shape, planning.braided, trial.start
 
     await next_draw()
     canvas = document.element("canvas#braid")
     pen = ink.fresh_pen(canvas, floor.width, plait.height) else return
     sprite = Sprite(game.kind, game.piece.shape)
-    Diagram(sprite, game.piece, planning.braided, planning.strands).paint(pen, game.trial_start)
+    Diagram(sprite, game.piece, planning.braided, planning.strands).paint(pen, trial.start)
   }
 
   <canvas id="braid" role="img" aria-label={words.merging(planning.strands)}></canvas>
@@ -61,7 +62,7 @@ pub view Exception() {
 }
 
 pub view TrialAngle() {
-  live degrees = angle.signed(game.trial_start)
+  live degrees = angle.signed(trial.start)
 
   <div class="station trial">
     <span>"Trial piece at {words.degrees(@degrees)}"</span>
@@ -69,8 +70,8 @@ pub view TrialAngle() {
       class="ghost small icon"
       aria-label="Follow the exception"
       data-tip="Follow the exception"
-      disabled={game.followed is none}
-      on.click={game.follow(none)}
+      disabled={trial.chosen_angle is none}
+      on.click={trial.follow(none)}
     >
       <Icon name={icons.crosshair}/>
     </button>
@@ -79,7 +80,7 @@ pub view TrialAngle() {
       min="-180"
       max="179"
       now={@degrees}
-      on.slide={game.follow(angle.wrap(value))}
+      on.slide={trial.follow(angle.wrap(value))}
     />
   </div>
 }

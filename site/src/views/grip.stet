@@ -5,6 +5,7 @@ import ../rules/line { Station }
 import ../scene/aiming
 import ../scene/floor
 import ../scene/vector { Vector, at }
+import ../state/building
 import ../state/game
 import ../taps
 
@@ -32,7 +33,7 @@ pub fn press(event: PointerEvent) {
   }
 
   @grip = Grip { pointer: event.id, kind: game.kind, station, pivot, before }
-  if before is none { game.set_fence(station, fence.usual) }
+  if before is none { building.set_fence(station, fence.usual) }
 }
 
 pub fn move(event: PointerEvent) {
@@ -41,7 +42,7 @@ pub fn move(event: PointerEvent) {
   held = @grip else return
   if held.pointer != event.id or held.kind != game.kind { return }
   aimed = aiming.fence_through(held.pivot, point_of(event)) else return
-  game.set_fence(held.station, aimed)
+  building.set_fence(held.station, aimed)
 }
 
 pub fn release(event: PointerEvent) {
@@ -51,7 +52,7 @@ pub fn release(event: PointerEvent) {
 
 fn tap_plus(tapped: Plus) {
   if tapped.kind == game.kind and game.built.stations[tapped.station] is none {
-    game.set_fence(tapped.station, fence.usual)
+    building.set_fence(tapped.station, fence.usual)
   }
 }
 
@@ -59,5 +60,5 @@ fn tap_plus(tapped: Plus) {
 pub fn cancel() {
   @finger.forget()
   held = @grip.take() else return
-  if held.kind == game.kind { game.set_fence(held.station, held.before) }
+  if held.kind == game.kind { building.set_fence(held.station, held.before) }
 }

@@ -8,6 +8,7 @@ import ../rules/piece { Piece }
 import ../rules/solver
 import ../scene/handles { Handle }
 import ../scene/vector { Vector, at, toward }
+import ../state/building
 import ../state/game
 import ../state/stars
 import ../words
@@ -71,7 +72,7 @@ view Worktop(shown: Mold, edit drags: Map<Int, Drag>) {
     on.pointerdown={press(event)}
     on.pointermove={if edit @drags.get(event.id) is some(drag) { drag.point = point_of(event) }}
     on.pointerup={
-      if @drags.swap_remove(event.id) is some(drag) { game.reshape(drag.handle, drag.point) }
+      if @drags.swap_remove(event.id) is some(drag) { building.reshape(drag.handle, drag.point) }
     }
     on.pointercancel={_ = @drags.swap_remove(event.id)}
   ></canvas>
@@ -91,7 +92,7 @@ view Sliders(shown: Mold) {
         low={mold.shortest}
         high={mold.longest}
         now={shown.lengths[spoke]}
-        on.slide={game.reshape(:corner(spoke), toward(mold.direction(spoke)) * value)}
+        on.slide={building.reshape(:corner(spoke), toward(mold.direction(spoke)) * value)}
       />
     }
     <Measure
@@ -99,14 +100,14 @@ view Sliders(shown: Mold) {
       low={-furthest_shift}
       high={furthest_shift}
       now={shown.across}
-      on.slide={game.reshape(:balance, at(value, @balance.y))}
+      on.slide={building.reshape(:balance, at(value, @balance.y))}
     />
     <Measure
       name="Balance down"
       low={-furthest_shift}
       high={furthest_shift}
       now={shown.down}
-      on.slide={game.reshape(:balance, at(@balance.x, value))}
+      on.slide={building.reshape(:balance, at(@balance.x, value))}
     />
   </div>
 }

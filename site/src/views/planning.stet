@@ -7,6 +7,7 @@ import ../rules/braid
 import ../rules/chart
 import ../rules/fence { Fence }
 import ../rules/line { Line, Station }
+import ../state/building
 import ../state/game
 
 pub var charted: Station? = none
@@ -117,5 +118,5 @@ pub fn choose_by_key(event: KeyEvent) {
 }
 
 pub fn choose(place: Size) {
-  if @charted is some(station) { game.set_fence(station, chart.settings[place]) }
+  if @charted is some(station) { building.set_fence(station, chart.settings[place]) }
 }

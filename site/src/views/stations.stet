@@ -2,6 +2,7 @@
 import icons { Icon }
 import ../rules/fence { Fence, Slant }
 import ../rules/line { Station }
+import ../state/building
 import ../state/game
 import ../words
 import ./braid_view { TrialAngle }
@@ -18,7 +19,7 @@ pub view Stations() {
           <button
             class="ghost small add-fence"
             aria-label="Add fence {station + 1}"
-            on.click={game.set_fence(station, fence.usual)}
+            on.click={building.set_fence(station, fence.usual)}
           >
             <Icon name={icons.plus}/>
             "Add fence"
@@ -34,14 +35,14 @@ pub view Stations() {
 view Settings(station: Station, placed: Fence) {
   fn set_slant(degrees: Int) {
     slant = Slant.of(degrees) else return
-    game.set_fence(station, Fence { ..placed, slant })
+    building.set_fence(station, Fence { ..placed, slant })
   }
 
   <button
     class="small flip"
     aria-label="Flip fence {station + 1}"
     data-tip="Steer the other way"
-    on.click={game.set_fence(station, placed.flipped())}
+    on.click={building.set_fence(station, placed.flipped())}
   >
     <Icon name={if placed.steer == :down { icons.arrow_down_right } else { icons.arrow_up_right }}/>
     {words.setting(placed)}
@@ -50,7 +51,7 @@ view Settings(station: Station, placed: Fence) {
     class="ghost small icon"
     aria-label="Remove fence {station + 1}"
     data-tip="Remove"
-    on.click={game.set_fence(station, none)}
+    on.click={building.set_fence(station, none)}
   >
     <Icon name={icons.x}/>
   </button>

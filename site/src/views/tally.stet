@@ -2,6 +2,7 @@
 import browser
 import icons { Icon }
 import ../rules/batch { Batch, dozen }
+import ../state/batches
 import ../state/game
 import ../words
 import ./belt
@@ -9,19 +10,19 @@ import ./belt
 pub view Tally() {
   <section class="tally" tabindex="-1">
     <button
-      class.primary={not game.is_box_full}
+      class.primary={not batches.is_box_full}
       on.click={
-        if game.is_riding { game.skip_to_end() } else { game.run_batch() }
+        if batches.is_riding { batches.skip_to_end() } else { batches.drop_new_dozen() }
         belt.show_the_box()
       }
     >
-      <Icon name={if game.is_riding { icons.fast_forward } else { icons.play }}/>
-      if game.is_riding { "Skip to the end" } else { "Run a batch of {dozen}" }
+      <Icon name={if batches.is_riding { icons.fast_forward } else { icons.play }}/>
+      if batches.is_riding { "Skip to the end" } else { "Run a batch of {dozen}" }
     </button>
     <button
-      disabled={not game.can_repeat}
+      disabled={not batches.can_repeat}
       on.click={
-        game.repeat_batch()
+        batches.repeat()
 
         // The button is about to be disabled, which would leave nothing with the focus.
         document.element("section.tally").focus(prevent_scroll: true)
@@ -32,17 +33,17 @@ pub view Tally() {
       "Same dozen again"
     </button>
     <dl>
-      <div><dt>"Packed"</dt><dd class="good">"{game.counted?.packed else 0}"</dd></div>
-      <div><dt>"Rejected"</dt><dd class="bad">"{game.counted?.rejected else 0}"</dd></div>
-      <div><dt>"To come"</dt><dd>"{game.counted?.to_come else dozen}"</dd></div>
+      <div><dt>"Packed"</dt><dd class="good">"{batches.counted?.packed else 0}"</dd></div>
+      <div><dt>"Rejected"</dt><dd class="bad">"{batches.counted?.rejected else 0}"</dd></div>
+      <div><dt>"To come"</dt><dd>"{batches.counted?.to_come else dozen}"</dd></div>
     </dl>
     <p class="verdict" role="status">
-      match game.counted {
+      match batches.counted {
         none => "Fill the box, with no rejects."
         some(counted) => <Verdict counted={counted}/>
       }
     </p>
-    if game.is_box_full and game.kind.next() is some(next) {
+    if batches.is_box_full and game.kind.next() is some(next) {
       <button class="primary" on.click={game.choose(next)}>"Next: {next.title}"</button>
     }
   </section>
