@@ -176,6 +176,7 @@ dialog { background: var(--panel) }
 
 .chart small { color: var(--faint); font-size: 0.7rem; font-weight: 400 }
 .chart td > div { align-content: center; height: 23px; cursor: pointer }
+.chart th > div { border-radius: 6px }
 .chart button { display: block; width: 100%; padding: 1px 0; border-radius: 6px; outline-offset: -2px; text-align: center }
 .chart button small { display: block; color: inherit }
 .chart .stub { position: sticky; left: 0; z-index: 1; width: 76px; padding: 0 6px 0 4px; background: var(--panel); text-align: start }

@@ -11,7 +11,7 @@ pub const instruction = "Drag a fence to turn it. Press a + to add one."
 
 // Sides are lettered clockwise.
 pub fn side_name(piece: Piece, side: Side) -> Text {
-  "{Char(u8.wrap(Int('A') + piece.sides().count(other => other < side)))}"
+  "{Char(u8.wrap(Int('A') + piece.side_number(side)))}"
 }
 
 pub fn fence_count(count: Int) -> Text { count.with_noun("fence", "fences") }

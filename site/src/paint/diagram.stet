@@ -1,4 +1,5 @@
 // The braid, in which starting angles merge at each fence.
+import ../dyes
 import ../rules/angle { Angle }
 import ../rules/braid { Rope, Strand }
 import ../rules/line { Line }
@@ -11,11 +12,6 @@ import ../scene/vector { Vector, at }
 import ../words
 import ./chocolate { Sprite }
 import ./ink { Pen }
-
-// None of these is red, which is kept for the stubborn exception.
-const dyes: List<Literal> = [
-  "#f5c451", "#6cc3f0", "#b79cf5", "#a5d96a", "#f3e3c8", "#4fd1c5", "#f09a55",
-]
 
 const degrees_per_thread = 6
 const slice_width = 3.0
@@ -40,11 +36,7 @@ pub fn Diagram.new(sprite: Sprite, piece: Piece, built: Line, strands: [Strand])
 // A strand's color goes by its first side, so that it stays the same while the fences turn.
 fn dye(piece: Piece, strand: Strand) -> Text {
   first = strand.passages.first() else return ink.mint
-  dye_of(piece, first.side)
-}
-
-pub fn dye_of(piece: Piece, side: Side) -> Literal {
-  dyes[piece.sides().count(other => other < side) % dyes.size]
+  dyes.of_side(piece, first.side)
 }
 
 pub fn Diagram.paint(self, pen: Pen, trial_start: Angle) {

@@ -7,8 +7,8 @@ import ./ride
 
 part proofs/chart
 
-// From the steepest up, through the shallowest, to the steepest down.
-pub const settings: List<Fence> = fence.settings.sorted_by(setting => setting.degrees())
+// The columns run from the steepest up, through the shallowest, to the steepest down.
+pub const column_settings: List<Fence> = fence.settings.sorted_by(setting => setting.degrees())
 
 // The pieces that leave the nearest earlier fence on one side. With no earlier fence, they're those
 // that settle on that side here.
@@ -24,7 +24,7 @@ pub data Chart { rows: List<Row>, columns: List<Column> }
 
 pub fn Chart.new(piece: Piece, built: Line, station: Station) -> Chart {
   claim result.rows.map(row => row.side) == piece.sides()
-  claim result.columns.map(it => it.setting) == settings
+  claim result.columns.map(it => it.setting) == column_settings
 
   // Each column says just what would happen if its fence were built.
   spec here = built.fences_before(station).size
@@ -34,7 +34,7 @@ pub fn Chart.new(piece: Piece, built: Line, station: Station) -> Chart {
 
   (earlier, later) = (built.fences_before(station), built.fences_after(station))
   rows = rows_after(piece, earlier)
-  columns = settings.map(setting => column(piece, rows, earlier.last(), setting, later))
+  columns = column_settings.map(setting => column(piece, rows, earlier.last(), setting, later))
   prove every shown in columns {
     shown.is_true(piece, rows, built.with_fence(station, shown.setting).fences(), here)
   } by {
@@ -143,5 +143,5 @@ pub proof fn cell_is_true(
 }
 
 pub proof fn no_column_is_missing() {
-  claim every setting: Fence { settings.has(setting) }
+  claim every setting: Fence { column_settings.has(setting) }
 }

@@ -43,7 +43,7 @@ fn slants(first: Int, last: Int) -> List<Int> {
   List.filled_by((last - first) / 5 + 1, step => first + 5 * step)
 }
 
-expect settings.map(setting => setting.degrees()) == slants(-80, -20) + slants(20, 80)
+expect column_settings.map(setting => setting.degrees()) == slants(-80, -20) + slants(20, 80)
 
 test "a newcomer's fence packs everything if it steers up, and no fence before it helps" {
   second = open(:cordial, [none, down(45)], 2)

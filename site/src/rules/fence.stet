@@ -27,7 +27,7 @@ Fence is Json
 // How a new fence is set.
 pub const usual = Fence { steer: :down, slant: 45 }
 
-// Every way to set a fence.
+// Every way to set a fence, with the shallowest first.
 pub const settings: List<Fence> = list_settings()
 
 fn list_settings() -> List<Fence> {

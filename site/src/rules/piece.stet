@@ -47,6 +47,9 @@ pub fn Piece.sides(self) -> List<Side> {
   angle.every_angle.filter(side => @rests_on(side))
 }
 
+// The sides are numbered clockwise, from 0.
+pub fn Piece.side_number(self, side: Side) -> Int { @sides().count(other => other < side) }
+
 // Which way the point of contact moves as the piece starts to roll, where 1 is clockwise. A tie
 // goes the same way on every corner, so that it can't tell two like corners apart.
 pub fn Piece.tipping(self, facing: Angle) -> Int {

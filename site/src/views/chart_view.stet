@@ -2,7 +2,7 @@
 import browser
 import icons { Icon }
 import page
-import ../paint/diagram
+import ../dyes
 import ../rules/chart { Chart, Column, Row }
 import ../rules/fence { Fence }
 import ../rules/line { Station }
@@ -45,10 +45,7 @@ view StationChart(station: Station) {
     aria-labelledby="chart-title"
     autofocus
     on.mount={await bring_into_view()}
-    on.keydown={
-      planning.press_key(event)
-      planning.choose_by_key(event)
-    }
+    on.keydown={planning.press_key(event)}
   >
     <header>
       <h3 id="chart-title">"What each slant would do at station {station + 1}"</h3>
@@ -102,26 +99,22 @@ fn bring_into_view() {
   Window.scroll_into_view("chart")
 }
 
+// A pointer can press any cell of a column. The keyboard and screen readers have its heading.
 view Heading(place: Size, setting: Fence) {
-  <th
-    scope="col"
-    class.present={place == planning.present}
-    class.previewed={place == planning.previewed}
-  >
-    <button
-      id="column-{place}"
-      class="plain"
-      tabindex={if place == planning.tab_stop { 0 } else { -1 }}
-      aria-current={place == planning.present}
-      on.focus={planning.focus(place)}
-      on.blur={planning.blur()}
-      on.pointermove={planning.point_at(place)}
-      on.pointerleave={planning.point_away()}
-      on.click={planning.choose(place)}
-    >
-      "{setting.slant}° "
-      <small>{setting.steer.name}</small>
-    </button>
+  <th scope="col" class={marks(place)}>
+    <Target place={place}>
+      <button
+        id="column-{place}"
+        class="plain"
+        tabindex={if place == planning.tab_stop { 0 } else { -1 }}
+        aria-current={place == planning.present}
+        on.focus={planning.focus(place)}
+        on.blur={planning.blur()}
+      >
+        "{setting.slant}° "
+        <small>{setting.steer.name}</small>
+      </button>
+    </Target>
   </th>
 }
 
@@ -136,7 +129,7 @@ view SideRow(row: Row, number: Int, columns: List<Column>) {
       <Slot
         place={place}
         class.band-start={place == 0 or columns[place - 1].cells[number].side != cell.side}
-        style.--dye={diagram.dye_of(game.piece, cell.side)}
+        style.--dye={dyes.of_side(game.piece, cell.side)}
       >
         {words.side_name(game.piece, cell.side)}
         if cell.is_packed {
@@ -147,17 +140,29 @@ view SideRow(row: Row, number: Int, columns: List<Column>) {
   </tr>
 }
 
-// A pointer can press any cell of a column. The keyboard and screen readers have its heading.
-view Slot(place: Size, children: view(), ...div) {
-  <td class.present={place == planning.present} class.previewed={place == planning.previewed}>
-    <div
-      role="presentation"
-      on.pointermove={planning.point_at(place)}
-      on.pointerleave={planning.point_away()}
-      on.click={planning.choose(place)}
-      ...
-    >
-      children()
-    </div>
-  </td>
+view Slot(place: Size, children: view(), ...Target) {
+  <td class={marks(place)}><Target place={place} ...>children()</Target></td>
+}
+
+// The classes of every cell in a column.
+fn marks(place: Size) -> Literal? {
+  match (place == planning.present, place == planning.previewed) {
+    (true, true) => "present previewed"
+    (true, false) => "present"
+    (false, true) => "previewed"
+    (false, false) => none
+  }
+}
+
+// It fills a cell. Pointing at it previews the column, and pressing it builds that.
+view Target(place: Size, children: view(), ...div) {
+  <div
+    role="presentation"
+    on.pointermove={planning.point_at(place)}
+    on.pointerleave={planning.point_away()}
+    on.click={planning.choose(place)}
+    ...
+  >
+    children()
+  </div>
 }

@@ -4,7 +4,7 @@
 // column may use that.
 import widgets/list_keys
 import ../rules/braid
-import ../rules/chart
+import ../rules/chart { column_settings }
 import ../rules/fence { Fence }
 import ../rules/line { Line, Station }
 import ../state/building
@@ -15,7 +15,7 @@ pub var charted: Station? = none
 // The column that has the focus. A column is known by its place, from the left.
 var focused: Size? = none
 
-pub live present: Size? = chart.settings.find(try game.built.stations[try @charted])
+pub live present: Size? = column_settings.find(try game.built.stations[try @charted])
 
 // Tab stops at just one column, and the arrow keys go on from there.
 pub live tab_stop: Size = @focused else @present else 0
@@ -30,7 +30,7 @@ pub data Preview { station: Station, setting: Fence }
 
 pub live preview: Preview? = Preview {
   station: try @charted,
-  setting: chart.settings[try @previewed],
+  setting: column_settings[try @previewed],
 }
 
 // What the braid shows. All else goes by the fences that are built.
@@ -93,12 +93,17 @@ pub fn blur() {
 fn reach(place: Size) { (@pointed, @reached) = (none, place) }
 
 pub fn press_key(event: KeyEvent) {
+  move_by_key(event)
+  choose_by_key(event)
+}
+
+fn move_by_key(event: KeyEvent) {
   claim never uses Storage
 
   if event.alt or event.ctrl or event.meta { return }
   move = list_keys.move_for(event.key, :row) else return
   event.prevent_default()
-  next = list_keys.item_after(move, @focused else @present, chart.settings.size, :stop, _ => true)
+  next = list_keys.item_after(move, @focused else @present, column_settings.size, :stop, _ => true)
   if next is some(place) {
     reach(place)
     Window.focus("column-{place}")
@@ -107,7 +112,7 @@ pub fn press_key(event: KeyEvent) {
 }
 
 // With no preview, these keys are left to press the column that has the focus, if any does.
-pub fn choose_by_key(event: KeyEvent) {
+fn choose_by_key(event: KeyEvent) {
   place = @previewed else return
   if event.key == "Enter" or (event.key == " " and @focused is not none) {
     event.prevent_default()
@@ -118,5 +123,5 @@ pub fn choose_by_key(event: KeyEvent) {
 }
 
 pub fn choose(place: Size) {
-  if @charted is some(station) { building.set_fence(station, chart.settings[place]) }
+  if @charted is some(station) { building.set_fence(station, column_settings[place]) }
 }
