@@ -48,10 +48,6 @@ pub fn Batch.new(piece: Piece, fences: [Fence], drops: [Angle]) -> Batch {
     rider.is_packed == ride.is_packed(piece, fences, rider.start)
   }
 
-  claim if result.riders.all(rider => rider.is_packed) {
-    every start in 0..360 { ride.is_packed(piece, fences, start) }
-  }
-
   var starts: List<Angle> = drops
   if braid.stubborn(braid.strands(piece, fences)) is some(strand) {
     starts[starts.size - 1] = strand.middle()

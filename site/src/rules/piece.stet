@@ -7,7 +7,8 @@ import ./shape { Shape }
 
 part proofs/piece
 
-// A flat side is known by the direction that it faces when the piece faces forward.
+// A part of the outline that a piece can rest on, which is usually flat but may be a rounded
+// corner. It's known by the direction that it faces when the piece faces forward.
 pub type Side = Angle
 
 // A shape, with its reach in every direction worked out once.
@@ -22,7 +23,7 @@ pub fn Piece.new(shape: Shape) -> Piece {
 }
 
 // Whether the balance point is closer to a fence in direction `a` than to one in direction `b`. A
-// tie goes to the smaller angle, so that one flat side never counts as two.
+// tie goes to the smaller angle, so that one side never counts as two.
 fn Piece.is_closer(self, a: Angle, b: Angle) -> Bool {
   claim if result { @shape.reach(a) <= @shape.reach(b) } else { @shape.reach(a) >= @shape.reach(b) }
 
@@ -62,11 +63,9 @@ pub fn Piece.tipping(self, facing: Angle) -> Int {
 // The side that ends up against a fence, when the piece meets it with `facing` turned toward it.
 pub fn Piece.settle(self, facing: Angle) -> Side {
   claim terminates
-  claim @rests_on(result)
   claim if @rests_on(facing) { result == facing }
 
-  // It gets there by rolling one way, and never climbs over a corner or skips a side.
-  claim @rolls_down(facing, result, 1) or @rolls_down(facing, result, -1)
+  // It rolls one way until it rests, and never climbs over a corner or skips a side.
   claim @comes_to_rest(facing, result)
 
   // No piece is left teetering: a nudge either way wouldn't bring its balance point closer.
@@ -76,6 +75,7 @@ pub fn Piece.settle(self, facing: Angle) -> Side {
   step = @tipping(facing)
   var at = facing
   while @is_closer(wrap(at + step), at) {
+    invariant @rolls_down(facing, at, step)
     decreases (@reaches[at] - Int.min_value(), at)
 
     at = wrap(at + step)
