@@ -1,6 +1,8 @@
-import test_tabs { css, role }
+import test_tabs { css, role, wait }
 import ./chart_helpers { rows }
-import ./helpers { Screen, choose, counts, fences, open_bare_belt, open_page, toggle_chart }
+import ./helpers {
+  Screen, choose, counts, fences, open_bare_belt, open_page, stars_shown, toggle_chart,
+}
 
 with test_tabs
 
@@ -41,6 +43,24 @@ test "a newcomer finds one fence, which only needs flipping" {
   expect fences(tab) == ["45° down"] and tab.has_text(css(".exception"), "180° off")
   tab.click("Flip fence 2")
   expect tab.has_text(css(".exception"), "No exceptions.")
+}
+
+test "README.md's example wins the Drop, as it says" {
+  set_time_limit(120s)
+  tab = open_page()
+  choose(tab, "Drop")
+  expect tab.is_visible("Par: 2 fences")
+  tab.click("Add fence 1")
+  tab.press_in("Slant of fence 1", "home")
+  expect fences(tab) == ["20° down"] and tab.name_of(css("#braid")).contains("then 2.")
+  tab.click("Add fence 2")
+  tab.type("Slant of fence 2", "70")
+  tab.click(css(".flip", text: "70° down"))
+  expect fences(tab) == ["20° down", "70° up"] and tab.has_text(css(".exception"), "No exceptions.")
+  tab.click("Run a batch of 12")
+  wait(12s)
+  expect counts(tab) == [12, 0, 0] and tab.is_visible("A perfect box!")
+  expect stars_shown(tab) == ["Drop gold"]
 }
 
 test "on a phone, only the bench scrolls sideways" {
